@@ -1,0 +1,42 @@
+// One answer about two ideas. An idea is known by its position in the backlog.
+
+// Says that `first` comes before `second`, or else that the two are equal.
+pub data Answer { first: Size, second: Size, is_tie: Bool = false }
+
+pub fn Answer.mentions(self, idea: Int) -> Bool { @first == idea or @second == idea }
+
+pub fn Answer.is_about(self, a: Int, b: Int) -> Bool {
+  (@first == a and @second == b) or (@first == b and @second == a)
+}
+
+// Whether it's about two different ideas in a backlog of this size.
+pub fn Answer.is_within(self, size: Int) -> Bool {
+  @first < size and @second < size and @first != @second
+}
+
+// Whether this answer by itself puts `high` ahead of `low` or level with it.
+pub fn Answer.leads(self, high: Int, low: Int) -> Bool {
+  (@first == high and @second == low) or (@is_tie and @first == low and @second == high)
+}
+
+// Whether giving each idea these places would agree with the answer.
+pub spec fn obeys(places: [Int], answer: Answer) -> Bool {
+  answer.is_within(places.size)
+    and if answer.is_tie {
+      places[answer.first] == places[answer.second]
+    } else {
+      places[answer.first] < places[answer.second]
+    }
+}
+
+// Whether `places` is one way to rank all of `size` ideas that agrees with every answer.
+pub spec fn is_possible(places: [Int], size: Int, answers: [Answer]) -> Bool {
+  places.size == size and every answer in answers { obeys(places, answer) }
+}
+
+// Whether some answer puts each of these ideas ahead of the next one or level with it.
+pub spec fn is_chain(ideas: [Size], answers: [Answer]) -> Bool {
+  every i in 1..ideas.size {
+    any answer in answers { answer.leads(ideas[i - 1], ideas[i]) }
+  }
+}
