@@ -74,6 +74,8 @@ pub fn Order.from_answers(size: Size, answers: [Answer]) -> Order? {
   order
 }
 
+pub fn Order.ideas(self) -> List<Size> { List.filled_by(@size, idea => idea) }
+
 // Whether a is known to be ahead of b or level with it.
 pub fn Order.leads(self, a: Int, b: Int) -> Bool {
   0 <= a < @size and 0 <= b < @size and @grid[a][b]

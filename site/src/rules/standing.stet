@@ -9,7 +9,7 @@ pub fn Standing.is_settled(self) -> Bool { @best == @worst }
 pub fn standings(order: Order) -> List<Standing> {
   claim are_standings(result, order)
 
-  ideas = all_ideas(order)
+  ideas = order.ideas()
   found = ideas.map(idea => standing(order, ideas, idea))
   prove every a in 0..order.size {
     every b in 0..order.size {
@@ -35,8 +35,6 @@ pub spec fn are_standings(found: [Standing], order: Order) -> Bool {
 pub spec fn is_known_against_all(order: Order, idea: Int) -> Bool {
   every other in 0..order.size { order.knows(idea, other) }
 }
-
-fn all_ideas(order: Order) -> List<Size> { List.filled_by(order.size, idea => idea) }
 
 fn standing(order: Order, ideas: [Size], idea: Size) -> Standing {
   best = 1 + ideas.count(other => order.is_before(other, idea))

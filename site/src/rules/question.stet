@@ -1,0 +1,73 @@
+// Chooses the next pair to ask about.
+//
+// It runs a knockout for the highest place that's still open. The winner's place is then settled,
+// and only the ideas that lost directly to it can be next, so each later place costs a few
+// questions. An idea that can no longer reach the top is never asked about again.
+import ./order { Order }
+import ./standing { Standing, standings }
+
+pub data Question { left: Size, right: Size }
+
+pub fn next_question(order: Order, top: Int) -> Question? {
+  // A pair whose order follows from the answers is never asked.
+  claim if result is some(pair) {
+    pair.left < pair.right < order.size and not order.knows(pair.left, pair.right)
+  }
+
+  // The questions stop just when every idea that could be in the top has a certain place.
+  claim (result is none) == every idea in standings(order) { idea.best > top or idea.is_settled() }
+
+  all = standings(order)
+
+  // Like meets like: the challenger and its rival are the two that have beaten the fewest.
+  challenger = try open_ideas(all, top).min_by(it => (it.best, -it.worst))
+  strangers = all.filter(it => not order.knows(challenger.idea, it.idea))
+  opponent = choose_opponent(order, challenger, strangers, top)
+  Question { left: min(challenger.idea, opponent.idea), right: max(challenger.idea, opponent.idea) }
+}
+
+// The ideas that are competing for the highest place that's still open.
+pub fn contenders(all: [Standing], top: Int) -> List<Standing> {
+  open = open_ideas(all, top)
+  place = open.map(it => it.best).min() else return []
+  open.filter(it => it.best == place)
+}
+
+fn open_ideas(all: [Standing], top: Int) -> List<Standing> {
+  all.filter(it => it.best <= top and not it.is_settled())
+}
+
+// Usually that's another contender. But if that one heads a long line of ideas that are already in
+// order, the challenger goes straight to where it's likely to belong in the line. So a new idea
+// first meets the last of the top, and if it wins, finds its place by halving.
+fn choose_opponent(
+  order: Order,
+  challenger: Standing,
+  strangers: [Standing],
+  top: Int,
+) -> Standing {
+  proved require not strangers.is_empty()
+  claim strangers.has(result)
+
+  rival = strangers.min_by(it => (it.best, -it.worst)) else panic("there's no rival")
+  camp = strangers.filter(it => order.leads(rival.idea, it.idea))
+  var line =
+    camp.filter(it => it.best <= top and camp.all(other => order.knows(it.idea, other.idea)))
+  line.sort_by(it => it.best)
+
+  depth = (camp.size - 1) / (1 + count_led_only_by(order, challenger.idea, rival.idea))
+  line.get(min(depth, line.size - 1)) else rival
+}
+
+// How many ideas `leader` is ahead of or level with, and `rival` isn't.
+fn count_led_only_by(order: Order, leader: Size, rival: Size) -> Size {
+  order.ideas().count(idea => order.leads(leader, idea) and not order.leads(rival, idea))
+}
+
+// Roughly how many questions a new list takes, if none of its ideas are equal.
+pub fn estimate_questions(size: Size, top: Int) -> Int {
+  var total = F64(max(size - 1, 0))
+  for place in 2..=min(top, size - 1) { total += max(F64(size - place + 1).log2() - 0.85, 0.5) }
+
+  total.round().to_int_clamped(0, Int.max_value())
+}
