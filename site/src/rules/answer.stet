@@ -3,6 +3,8 @@
 // Says that `first` comes before `second`, or else that the two are equal.
 pub data Answer { first: Size, second: Size, is_tie: Bool = false }
 
+pub fn Answer.reversed(self) -> Answer { Answer { ..self, first: @second, second: @first } }
+
 pub fn Answer.mentions(self, idea: Int) -> Bool { @first == idea or @second == idea }
 
 pub fn Answer.is_about(self, a: Int, b: Int) -> Bool {

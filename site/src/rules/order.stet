@@ -100,6 +100,14 @@ pub fn Order.add(edit self, answer: Answer) {
   @answers.push(answer)
 }
 
+// The order that's left once any answer about this pair is withdrawn.
+pub fn Order.without(self, a: Size, b: Size) -> Order {
+  claim result.size == @size and result.answers == @answers.filter(it => not it.is_about(a, b))
+
+  Order.from_answers(@size, @answers.filter(it => not it.is_about(a, b)))
+    else panic("fewer answers can't make a circle")
+}
+
 // Whatever leads `high` now also leads whatever `low` leads.
 fn link(edit grid: Grid, high: Size, low: Size) {
   proved require is_transitive(grid, grid.size) and high < grid.size and low < grid.size
