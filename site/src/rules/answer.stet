@@ -1,7 +1,14 @@
 // One answer about two ideas. An idea is known by its position in the backlog.
+import json { Json }
 
-// Says that `first` comes before `second`, or else that the two are equal.
-pub data Answer { first: Size, second: Size, is_tie: Bool = false }
+// Says that `first` comes before `second`, or else that the two are equal. An inherited answer
+// stands in for two answers about an idea that has been removed.
+pub data Answer is Json {
+  first: Size,
+  second: Size,
+  is_tie: Bool = false,
+  is_inherited: Bool = false,
+}
 
 pub fn Answer.reversed(self) -> Answer { Answer { ..self, first: @second, second: @first } }
 

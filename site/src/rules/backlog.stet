@@ -1,0 +1,67 @@
+// Everything that the page keeps: the ideas, the answers, and how many top places matter.
+import json { Json }
+import ./answer { Answer }
+import ./order { Order }
+import ./removal { without_idea }
+
+// The order of every pair is tracked, so a whole book pasted by mistake would hang the page.
+pub const max_ideas = 300
+
+pub type Top = Int where 1 <= it <= max_ideas, "Choose from 1 to 300 places."
+
+pub type Backlog {
+  pub readonly titles: List<Text>,
+  pub readonly order: Order,
+  pub readonly top: Top,
+}
+  claim @titles.size == @order.size and @titles.size <= max_ideas
+
+pub fn Backlog.new() -> Backlog { Backlog { titles: [], order: Order(0), top: 5 } }
+
+pub fn Backlog.set_top(edit self, top: Top) { @top = top }
+
+pub fn Backlog.rename(edit self, idea: Size, title: Str) { @titles[idea] = title }
+
+pub fn Backlog.set_order(edit self, take order: Order) {
+  require order.size == @titles.size
+
+  @order = order
+}
+
+pub fn Backlog.add_ideas(edit self, titles: [Text]) {
+  require @titles.size + titles.size <= max_ideas
+
+  // Adding ideas loses no idea and no answer.
+  claim @titles == old @titles + titles and @order.answers == (old @order).answers
+
+  @titles.extend(titles)
+  @order = Order.from_answers(@titles.size, @order.answers) else panic("new ideas made a circle")
+}
+
+pub fn Backlog.remove_idea(edit self, idea: Size) {
+  require idea < @titles.size
+
+  _ = @titles.remove(idea)
+  @order = without_idea(@order, idea)
+}
+
+// What's saved, and what Undo keeps. All that follows from the answers is worked out again.
+pub data Snapshot is Json { titles: List<Text>, answers: List<Answer>, top: Top }
+
+pub fn Backlog.snapshot(self) -> Snapshot {
+  Snapshot { titles: @titles, answers: @order.answers, top: @top }
+}
+
+// Returns none for a snapshot that no backlog could have made, such as one with a circle.
+pub fn Snapshot.restore(self) -> Backlog? {
+  claim if result is some(backlog) { backlog.snapshot() == self }
+
+  if @titles.size > max_ideas { return none }
+  Backlog { titles: @titles, order: try Order.from_answers(@titles.size, @answers), top: @top }
+}
+
+pub Backlog is StandIn {
+  fn stand_in(self) -> Snapshot { @snapshot() }
+
+  fn from_stand_in(take snapshot: Snapshot) -> Backlog? { snapshot.restore() }
+}
