@@ -1,0 +1,69 @@
+// The first screen, where the list is pasted.
+import icons { Icon }
+import ../rules/backlog { Top, max_ideas }
+import ../rules/paste { read_list }
+import ../rules/question { estimate_questions }
+import ../session
+import ./list_field { ListField }
+
+const sample: Str = embed "../sample.txt"
+
+pub view Setup() {
+  <main class="setup">
+    <Pitch/>
+    <ListForm/>
+  </main>
+}
+
+view Pitch() {
+  <div class="pitch">
+    <div class="teaser" aria-hidden="true"><span>"This?"</span><span>"Or that?"</span></div>
+    <h1>"Which Comes First"</h1>
+    <p>"Scoring sixty ideas is hard. Choosing between two is easy."</p>
+    <ul>
+      <li><Icon name={icons.fast_forward}/>"You're never asked what follows from your answers."</li>
+      <li>
+        <Icon name={icons.trophy}/>"The questions go to the top of the list, where they matter."
+      </li>
+      <li>
+        <Icon name={icons.lock}/>"Your list stays in this browser, so you can stop and come back."
+      </li>
+    </ul>
+  </div>
+}
+
+view ListForm() {
+  var text = ""
+  var top: Top? = session.top
+  live pasted = read_list(@text, [])
+  live count = @pasted.titles.size
+  live is_ready = 2 <= @count <= max_ideas and @top is not none
+
+  <form class="sheet" on.submit={if @is_ready { session.start(@pasted.titles, @top else return) }}>
+    if session.is_unreadable {
+      <p class="alert warning">"The list that was saved here couldn't be read."</p>
+    }
+    <ListField label="Paste your ideas" text={edit @text} pasted={@pasted} room={max_ideas}/>
+    <label class="top">
+      "How many top places matter?"
+      <input type="number" min="1" max={max_ideas} value={edit @top}/>
+    </label>
+    <p class="forecast muted">{forecast(@count, @top)}</p>
+    <footer>
+      <button class="primary" disabled={not @is_ready}>
+        "Start comparing"<Icon name={icons.arrow_right}/>
+      </button>
+      if @text.is_blank() {
+        <button type="button" on.click={@text = sample.trim()}>"Try a sample list"</button>
+      }
+    </footer>
+  </form>
+}
+
+fn forecast(count: Size, top: Top?) -> Text {
+  places = top else return "Choose from 1 to {max_ideas} places."
+  if count == 1 { return "It takes two ideas to compare." }
+  if count < 3 or count > max_ideas { return "The fewer places, the fewer questions." }
+  pairs = count * (count - 1) / 2
+  "About {estimate_questions(count, places).with_commas()} questions, out of {pairs.with_commas()} possible pairs."
+}

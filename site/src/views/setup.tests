@@ -1,0 +1,44 @@
+import test_tabs { css, open_tab }
+import ../steps { start_with, unranked_titles }
+
+with test_tabs
+
+test "a pasted list starts out unranked, and is still there after a reload" {
+  tab = open_tab("/")
+  tab.type("Paste your ideas", "- Search\n\n2. Export\nsearch\nThemes")
+  expect tab.is_visible("3 ideas, leaving out 1 repeat")
+  tab.click("Start comparing")
+  tab.reload()
+  expect unranked_titles(tab) == ["Search", "Export", "Themes"]
+  expect tab.texts(css(".range")) == ["1st–3rd", "1st–3rd", "1st–3rd"]
+  expect tab.is_visible("Could still make the top 3")
+}
+
+test "the form says why it can't start" {
+  tab = open_tab("/")
+  expect tab.is_disabled("Start comparing")
+  tab.type("Paste your ideas", "Search")
+  expect tab.is_disabled("Start comparing") and tab.is_visible("It takes two ideas to compare.")
+  tab.type("Paste your ideas", List.filled_by(302, i => "Idea {i}").join("\n"))
+  expect tab.is_disabled("Start comparing")
+  expect tab.is_visible("That's 2 too many. A list holds 300 ideas.")
+  tab.type("Paste your ideas", "Search\nExport")
+  tab.type("How many top places matter?", each("", "0", "301"))
+  expect tab.is_disabled("Start comparing")
+  expect tab.texts(css(".forecast")) == ["Choose from 1 to 300 places."]
+}
+
+test "the sample comes with a forecast, and can't overwrite a list" {
+  tab = open_tab("/")
+  tab.click("Try a sample list")
+  expect not tab.is_visible("Try a sample list")
+  tab.type("How many top places matter?", "1")
+  expect tab.is_visible("About 11 questions, out of 66 possible pairs.")
+}
+
+test "a damaged save is reported" {
+  tab = start_with("A B", 1)
+  tab.store(:local, "backlog", `{"titles":["A","B"],"answers":[{"first":0,"second":7}],"top":1}`)
+  tab.reload()
+  expect tab.is_visible("The list that was saved here couldn't be read.")
+}

@@ -1,0 +1,51 @@
+// The ideas that haven't been put in order, each with the places that it could still take.
+import ../rules/standing { Standing }
+import ../session
+import ../words { place_range }
+
+pub view Unranked() {
+  live all = session.lists.unranked
+  live top = session.top_places
+
+  if @all.is_empty() { <p class="empty">"Every idea has been put in order."</p> }
+  <Group
+    heading="Could still make the top {@top}"
+    ideas={@all.filter(it => it.best <= @top)}
+    class="running"
+  />
+  <Group
+    heading="Out of the top {@top}, so no longer asked about"
+    ideas={@all.filter(it => it.best > @top)}
+    class="out"
+  />
+}
+
+view Group(heading: Str, ideas: [Standing], ...div) {
+  if ideas.is_empty() { return }
+  <div ...>
+    <header><h3>{heading}</h3><span>"Possible places"</span></header>
+    <ul>
+      for it in ideas {
+        <li>
+          <span class="title">{session.titles[it.idea]}</span>
+          <RangeBar range={it}/>
+          <span class="range">{place_range(it)}</span>
+        </li>
+      }
+    </ul>
+  </div>
+}
+
+// The track runs from first place to last, and the tick marks where the top ends.
+view RangeBar(range: Standing) {
+  live step = 100.0 / F64(session.titles.size)
+
+  <span class="track" aria-hidden="true">
+    <span
+      class="bar"
+      style.left="{F64(range.best - 1) * @step}%"
+      style.width="{F64(range.worst - range.best + 1) * @step}%"
+    ></span>
+    <span class="tick" style.left="{F64(session.top_places) * @step}%"></span>
+  </span>
+}

@@ -1,0 +1,21 @@
+// How places are written.
+import ./rules/standing { Standing }
+
+pub fn ordinal(place: Int) -> Text {
+  ending = match place % 10 {
+    _ if 11 <= place % 100 <= 13 => "th"
+    1 => "st"
+    2 => "nd"
+    3 => "rd"
+    else => "th"
+  }
+
+  "{place}{ending}"
+}
+
+pub fn place_range(it: Standing) -> Text {
+  if it.is_settled() { ordinal(it.best) } else { "{ordinal(it.best)}–{ordinal(it.worst)}" }
+}
+
+expect [1, 2, 3, 4, 11, 13, 21, 112].map(ordinal).join(" ")
+  == "1st 2nd 3rd 4th 11th 13th 21st 112th"
