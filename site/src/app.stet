@@ -1,9 +1,12 @@
+import widgets/tooltips
+import ./commands
 import ./session
 import ./views/setup { Setup }
 import ./views/workspace { Workspace }
 
 view Page() {
-  <div>
+  <div on.keydown={commands.press(event)}>
     if session.titles.is_empty() { <Setup/> } else { <Workspace/> }
+    <tooltips.Tooltips/>
   </div>
 }

@@ -1,15 +1,30 @@
 // The page's state. Every change to the backlog goes through here, and is saved at once.
 import storage
-import ./rules/backlog { Backlog, Top }
+import extra/undo
+import ./rules/answer { Answer }
+import ./rules/backlog { Backlog, Snapshot, Top }
+import ./rules/progress { measure }
+import ./rules/question { next_question }
 import ./rules/ranking { rank }
 
-live saved = storage.slot("backlog", Backlog())
+pub type Choice = left | equal | right
+
+// The answer that was just given, and how many other pairs it put in order.
+pub data News { given: Answer, inferred_pairs: Int }
+
+live saved = storage.slot("backlog", Backlog(), on.outside_change: catch_up())
+var history = undo.History<Snapshot>.new(max_steps: 300)
+pub var news: News? = none
 
 pub live titles = @saved.value.titles
 pub live known = @saved.value.order
 pub live top = @saved.value.top
 pub live lists = rank(@known, @top)
+pub live pair = next_question(@known, @top)
+pub live figures = measure(@known, @top)
 pub live is_unreadable = @saved.is_unreadable
+pub live can_undo = @history.can_undo()
+pub live can_redo = @history.can_redo()
 
 // A short list has fewer places than were asked for.
 pub live top_places = min(Int(@top), Int(@titles.size))
@@ -21,8 +36,49 @@ pub fn start(new_titles: [Text], places: Top) {
   })
 }
 
+pub fn choose(choice: Choice) {
+  asked = copy (@pair else return)
+  given = match choice {
+    :left => Answer { first: asked.left, second: asked.right }
+    :equal => Answer { first: asked.left, second: asked.right, is_tie: true }
+    :right => Answer { first: asked.right, second: asked.left }
+  }
+
+  inferred_before = @figures.inferred_pairs
+  change((edit it) => it.add_answer(given))
+  @news = News { given, inferred_pairs: @figures.inferred_pairs - inferred_before }
+}
+
+pub fn step_back() {
+  var snapshot = @saved.value.snapshot()
+  if @history.undo(edit snapshot) { restore(snapshot) }
+}
+
+pub fn step_forward() {
+  var snapshot = @saved.value.snapshot()
+  if @history.redo(edit snapshot) { restore(snapshot) }
+}
+
+fn restore(snapshot: Snapshot) {
+  save(snapshot.restore() else panic("Undo kept a bad snapshot"))
+}
+
 fn change(make_change: fn(edit Backlog)) {
+  before = @saved.value.snapshot()
   var changed = copy @saved.value
   make_change(edit changed)
+  if changed.snapshot() == before { return }
+  @history.record(before)
+  save(changed)
+}
+
+fn save(changed: Backlog) {
   @saved.set(changed)
+  @news = none
+}
+
+// Another tab has changed the backlog, and an Undo here would erase its work.
+fn catch_up() {
+  @history.clear()
+  @news = none
 }

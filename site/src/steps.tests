@@ -12,3 +12,10 @@ pub fn start_with(list: Str, top: Int) -> BrowserTab {
 pub fn unranked_titles(tab: BrowserTab) -> List<Text> {
   tab.texts(css(".running .title, .out .title"))
 }
+
+pub fn asked(tab: BrowserTab) -> List<Text> { tab.texts(css(".pick .idea")) }
+
+// Picks each of these ideas in turn, as in "B C B".
+pub fn pick(tab: BrowserTab, titles: Str) {
+  for title in titles.split(' ') { tab.click(css(".pick .idea", text: title)) }
+}

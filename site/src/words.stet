@@ -1,5 +1,14 @@
-// How places are written.
+// How places and answers are written.
+import ./rules/answer { Answer }
 import ./rules/standing { Standing }
+
+pub fn verb(it: Answer) -> Text {
+  if it.is_tie { "is equal to" } else { "comes before" }
+}
+
+pub fn sentence(it: Answer, titles: [Text]) -> Text {
+  "“{titles[it.first]}” {verb(it)} “{titles[it.second]}”"
+}
 
 pub fn ordinal(place: Int) -> Text {
   ending = match place % 10 {

@@ -28,6 +28,13 @@ pub fn Backlog.set_order(edit self, take order: Order) {
   @order = order
 }
 
+pub fn Backlog.add_answer(edit self, given: Answer) {
+  require given.is_within(@order.size) and not @order.knows(given.first, given.second)
+  claim @order.answers == (old @order).answers + [given]
+
+  @order.add(given)
+}
+
 pub fn Backlog.add_ideas(edit self, titles: [Text]) {
   require @titles.size + titles.size <= max_ideas
 

@@ -19,7 +19,7 @@ test "the form says why it can't start" {
   expect tab.is_disabled("Start comparing")
   tab.type("Paste your ideas", "Search")
   expect tab.is_disabled("Start comparing") and tab.is_visible("It takes two ideas to compare.")
-  tab.type("Paste your ideas", List.filled_by(302, i => "Idea {i}").join("\n"))
+  tab.paste("Paste your ideas", List.filled_by(301, i => "\nIdea {i}").join(""))
   expect tab.is_disabled("Start comparing")
   expect tab.is_visible("That's 2 too many. A list holds 300 ideas.")
   tab.type("Paste your ideas", "Search\nExport")

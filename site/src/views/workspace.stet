@@ -1,8 +1,17 @@
 // The screen where the ranking is worked out.
+import ../session
+import ./duel { Duel }
+import ./toolbar { Toolbar }
 import ./unranked { Unranked }
 
 pub view Workspace() {
-  <main class="flow">
-    <section class="sheet"><Unranked/></section>
-  </main>
+  <div class="workspace">
+    <Toolbar/>
+    <main>
+      <div class="stage">
+        if session.pair is some(pair) { <Duel pair={pair}/> }
+      </div>
+      <section class="sheet details"><Unranked/></section>
+    </main>
+  </div>
 }

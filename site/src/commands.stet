@@ -1,0 +1,24 @@
+// The keyboard's shortcuts.
+import widgets/shortcuts { Command }
+import ./session { Choice }
+
+type Action = choose(Choice) | undo | redo
+
+const commands: List<Command<Action>> = [
+  Command { id: :choose(:left), label: "The left one comes first", keys: "left" },
+  Command { id: :choose(:right), label: "The right one comes first", keys: "right" },
+  Command { id: :choose(:equal), label: "They're equal", keys: "=" },
+  Command { id: :undo, label: "Undo", keys: "mod+z" },
+  Command { id: :redo, label: "Redo", keys: "mod+shift+z" },
+]
+
+var listener = shortcuts.Listener()
+
+pub fn press(key: KeyEvent) {
+  match @listener.press(key, commands) else return {
+    // A key that's held down would answer questions that nobody has read.
+    :choose(choice) => if not key.repeat { session.choose(choice) }
+    :undo => session.step_back()
+    :redo => session.step_forward()
+  }
+}

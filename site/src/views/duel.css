@@ -1,0 +1,76 @@
+.duel { display: grid; gap: 1rem }
+header { display: flex; justify-content: space-between; align-items: center; gap: 0.25rem 1rem; height: 3.25rem }
+h2 { flex: none; font-size: 2.1rem }
+
+.race { display: grid; gap: 0.3rem; justify-items: end; color: var(--muted-foreground); font-size: 0.85rem }
+/* The height is fixed, so that the cards stay under the pointer as the dots run out. */
+.runners { display: flex; flex-wrap: wrap; justify-content: end; align-content: start; gap: 3px; max-width: 267px; height: 15px; overflow: hidden }
+.runners i { width: 6px; height: 6px; border-radius: 50%; background: var(--right) }
+
+.cards { position: relative; display: grid; grid-template-columns: repeat(2, minmax(0, 1fr)); gap: 1rem }
+.pick {
+  display: grid;
+  grid-template: 1fr auto / minmax(0, 1fr);
+  place-items: center;
+  gap: 0.75rem;
+  min-height: 14rem;
+  padding: 2rem 2.5rem 1rem;
+  border: 2px solid color-mix(in srgb, currentColor 30%, transparent);
+  border-radius: 1.25rem;
+  cursor: pointer;
+  touch-action: manipulation;
+  user-select: none;
+  transition: translate 0.15s, scale 0.1s, border-color 0.15s, box-shadow 0.15s;
+}
+.left { color: var(--left); background: var(--left-wash) }
+.right { color: var(--right); background: var(--right-wash) }
+.pick:active, .equal:active { scale: 0.98 }
+
+.idea {
+  font: 600 clamp(1.2rem, 2.3vw, 1.85rem) / 1.15 var(--font-heading);
+  text-align: center;
+  white-space: normal;
+  text-wrap: balance;
+  overflow-wrap: anywhere;
+  animation: deal 0.22s ease-out;
+}
+@keyframes deal { from { opacity: 0; translate: 0 0.75rem } }
+
+.equal {
+  position: absolute;
+  z-index: 1;
+  inset: 0;
+  display: grid;
+  place-content: center;
+  justify-items: center;
+  gap: 0.15rem;
+  width: 4.5rem;
+  height: 4.5rem;
+  margin: auto;
+  border: 1px solid var(--rule);
+  border-radius: 50%;
+  background: var(--sheet);
+  box-shadow: 0 0 0 0.4rem var(--paper);
+  font-size: 0.85rem;
+  font-weight: 600;
+  cursor: pointer;
+}
+
+.news { min-height: 1.5em; color: var(--muted-foreground); text-align: center; overflow-wrap: anywhere }
+
+@media (hover: hover) {
+  .pick:hover { border-color: currentColor; translate: 0 -3px; box-shadow: 0 1rem 1.5rem -1.1rem currentColor }
+  .equal:hover { border-color: currentColor }
+}
+
+@media (width < 34rem) {
+  header { flex-direction: column; height: auto }
+  h2 { font-size: 1.8rem }
+  .race { justify-items: center }
+  .runners { justify-content: center }
+  .cards { gap: 0.6rem }
+  .cards :global(kbd) { display: none }
+  .pick { min-height: 11rem; padding: 1rem 0.75rem; gap: 0 }
+  .equal { position: static; grid-area: 2 / 1 / 3 / 3; width: 100%; height: 2.75rem; border-radius: 1rem; box-shadow: none }
+  .news { min-height: 3em }
+}

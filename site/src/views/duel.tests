@@ -1,0 +1,58 @@
+import test_tabs { css, open_tab }
+import ../steps { asked, pick, start_with }
+
+with test_tabs
+
+test "each answer is reported, with the pairs that it settles" {
+  tab = start_with("A B C D", 4)
+  expect asked(tab) == ["A", "B"] and tab.is_visible("4 left in the race for 1st")
+  pick(tab, "B")
+  expect tab.texts(css(".news")) == ["“B” comes before “A”."]
+  expect tab.count(css(".runners i")) == 3
+  tab.click("They're equal")
+  expect tab.texts(css(".news")) == ["“C” is equal to “D”."]
+  pick(tab, "B")
+  expect tab.texts(css(".news")) == ["“B” comes before “C”, which settles 1 more pair."]
+  expect asked(tab) == ["A", "C"] and tab.is_visible("3 left in the race for 2nd")
+}
+
+test "the keys answer left, right and equal" {
+  tab = start_with("A B C D", 4)
+  (key, said) = each(
+    ("left", "“A” comes before “B”."),
+    ("right", "“B” comes before “A”."),
+    ("=", "“A” is equal to “B”."),
+  )
+  tab.press(key)
+  expect tab.texts(css(".news")) == [said]
+}
+
+test "a held key and a double click each answer just once" {
+  tab = start_with("A B C D E F", 3)
+  tab.key_down("left")
+  tab.key_repeat("left")
+  tab.key_up("left")
+  expect asked(tab) == ["C", "D"]
+  tab.double_click(css(".pick.left"))
+  expect asked(tab) == ["E", "F"]
+}
+
+test "Undo asks the question again, and Redo brings the answer back" {
+  tab = start_with("A B C D", 4)
+  pick(tab, "B D")
+  tab.click("Undo")
+  expect asked(tab) == ["C", "D"] and not tab.has_text(css(".news"), "“D”")
+  tab.press("ctrl+z")
+  expect asked(tab) == ["A", "B"]
+  tab.click("Redo")
+  tab.press("ctrl+shift+z")
+  expect asked(tab) == ["B", "D"] and tab.is_disabled("Redo")
+}
+
+test "two tabs share the work, and neither can undo the other's" {
+  tab = start_with("A B C D", 4)
+  other = open_tab("/")
+  pick(tab, "B")
+  pick(other, "D")
+  expect asked(tab) == ["B", "D"] and tab.is_disabled("Undo")
+}

@@ -1,0 +1,15 @@
+.workspace { max-width: 78rem; margin: auto; padding: 0 clamp(0.75rem, 3vw, 2rem) 3rem }
+
+main {
+  display: grid;
+  grid-template: "stage board" auto "details board" 1fr / minmax(0, 1fr) minmax(19rem, 34%);
+  gap: 1.25rem 2rem;
+  align-items: start;
+  padding-top: 1.5rem;
+}
+.stage { grid-area: stage }
+.details { grid-area: details }
+
+@media (width < 58rem) {
+  main { grid-template: "stage" "board" "details" / minmax(0, 1fr); padding-top: 1rem }
+}
