@@ -18,7 +18,7 @@
 
 body { background: var(--paper) }
 h1, h2, h3, p { margin: 0 }
-h1, h2 { letter-spacing: -0.015em }
+h1, h2 { font-family: var(--font-heading); letter-spacing: -0.015em }
 
 .sheet {
   background: var(--sheet);

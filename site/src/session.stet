@@ -3,6 +3,7 @@ import storage
 import extra/undo
 import ./rules/answer { Answer }
 import ./rules/backlog { Backlog, Snapshot, Top }
+import ./rules/places { lay_out }
 import ./rules/progress { measure }
 import ./rules/question { next_question }
 import ./rules/ranking { rank }
@@ -20,6 +21,7 @@ pub live titles = @saved.value.titles
 pub live known = @saved.value.order
 pub live top = @saved.value.top
 pub live lists = rank(@known, @top)
+pub live board = lay_out(@lists.ranked, @top_places)
 pub live pair = next_question(@known, @top)
 pub live figures = measure(@known, @top)
 pub live is_unreadable = @saved.is_unreadable

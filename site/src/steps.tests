@@ -19,3 +19,7 @@ pub fn asked(tab: BrowserTab) -> List<Text> { tab.texts(css(".pick .idea")) }
 pub fn pick(tab: BrowserTab, titles: Str) {
   for title in titles.split(' ') { tab.click(css(".pick .idea", text: title)) }
 }
+
+pub fn places(tab: BrowserTab) -> List<Text> { tab.texts(css(".place")).map(on_one_line) }
+
+pub fn on_one_line(text: Str) -> Text { text.replace("\n", " ") }

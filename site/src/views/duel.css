@@ -24,6 +24,8 @@ h2 { flex: none; font-size: 2.1rem }
 }
 .left { color: var(--left); background: var(--left-wash) }
 .right { color: var(--right); background: var(--right-wash) }
+.pick :global(kbd kbd) { min-width: 1.9rem; height: 1.6rem; border-color: currentColor; background: none; color: inherit; font-size: 1rem }
+.pick :global(.shortcut) { color: inherit; opacity: 0.75 }
 .pick:active, .equal:active { scale: 0.98 }
 
 .idea {

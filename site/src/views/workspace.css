@@ -8,6 +8,7 @@ main {
   padding-top: 1.5rem;
 }
 .stage { grid-area: stage }
+.ranking { grid-area: board }
 .details { grid-area: details }
 
 @media (width < 58rem) {

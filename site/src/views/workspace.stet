@@ -1,5 +1,6 @@
 // The screen where the ranking is worked out.
 import ../session
+import ./board { Board }
 import ./duel { Duel }
 import ./toolbar { Toolbar }
 import ./unranked { Unranked }
@@ -11,6 +12,7 @@ pub view Workspace() {
       <div class="stage">
         if session.pair is some(pair) { <Duel pair={pair}/> }
       </div>
+      <section class="sheet ranking" aria-label="Ranking"><Board/></section>
       <section class="sheet details"><Unranked/></section>
     </main>
   </div>

@@ -1,0 +1,51 @@
+// The ranking so far.
+import ../rules/places { Place }
+import ../session
+import ../words { ordinal }
+
+pub view Board() {
+  live top = session.top_places
+  live lower = session.board.filter(it => it.number > @top)
+
+  <div class="board">
+    <header>
+      <h2>"Top {@top}"</h2>
+      <p class="muted">"{session.figures.settled_places} of {@top} settled"</p>
+    </header>
+    <progress
+      aria-label="Places settled"
+      max={@top}
+      value={session.figures.settled_places}
+    ></progress>
+    <Places label="Top places" places={session.board.filter(it => it.number <= @top)}/>
+    if not @lower.is_empty() {
+      <h3>"Also certain"</h3>
+      <Places label="Lower places" places={@lower} class="lower"/>
+    }
+    <dl>
+      <div><dt>"You answered"</dt><dd>{pairs(session.known.answers.size)}</dd></div>
+      <div><dt>"Worked out for you"</dt><dd>{pairs(session.figures.inferred_pairs)}</dd></div>
+    </dl>
+  </div>
+}
+
+view Places(label: Str, places: [Place], ...ol) {
+  <ol aria-label={label} ...>
+    for place in places {
+      <li class="place" class.settled={place.is_settled()} class.first={place.number == 1}>
+        <span class="medal">"{place.number}"</span>
+        <div class="holders">
+          for idea in place.ideas { <span class="title">{session.titles[idea]}</span> }
+          if place.ideas.is_empty() { <span class="muted">"Still open"</span> }
+        </div>
+        if place.worst is some(worst) and worst > place.number {
+          <small>"may fall to {ordinal(worst)}"</small>
+        } else if place.ideas.size > 1 {
+          <small>"tied"</small>
+        }
+      </li>
+    }
+  </ol>
+}
+
+fn pairs(count: Int) -> Text { count.with_noun("pair", "pairs") }
