@@ -51,6 +51,10 @@ pub fn choose(choice: Choice) {
   @news = News { given, inferred_pairs: @figures.inferred_pairs - inferred_before }
 }
 
+pub fn withdraw(given: Answer) {
+  change((edit it) => it.set_order(it.order.without(given.first, given.second)))
+}
+
 pub fn step_back() {
   var snapshot = @saved.value.snapshot()
   if @history.undo(edit snapshot) { restore(snapshot) }

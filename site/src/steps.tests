@@ -23,3 +23,19 @@ pub fn pick(tab: BrowserTab, titles: Str) {
 pub fn places(tab: BrowserTab) -> List<Text> { tab.texts(css(".place")).map(on_one_line) }
 
 pub fn on_one_line(text: Str) -> Text { text.replace("\n", " ") }
+
+pub fn open_answers(tab: BrowserTab) { tab.click(css("[role=tab]:last-child")) }
+
+// Reads the table of answers, and then shows the unranked ideas again.
+pub fn answers_listed(tab: BrowserTab) -> List<Text> {
+  open_answers(tab)
+  rows = tab.texts(css("tbody tr")).map(row => on_one_line(row).replace(" Change", ""))
+  tab.click(css("[role=tab]:first-child"))
+  rows
+}
+
+pub fn change_answer(tab: BrowserTab, said: Str, choice: Str) {
+  open_answers(tab)
+  tab.click("Change: {said}")
+  tab.click(choice)
+}

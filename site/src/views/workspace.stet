@@ -1,9 +1,9 @@
 // The screen where the ranking is worked out.
 import ../session
 import ./board { Board }
+import ./details { Details }
 import ./duel { Duel }
 import ./toolbar { Toolbar }
-import ./unranked { Unranked }
 
 pub view Workspace() {
   <div class="workspace">
@@ -13,7 +13,7 @@ pub view Workspace() {
         if session.pair is some(pair) { <Duel pair={pair}/> }
       </div>
       <section class="sheet ranking" aria-label="Ranking"><Board/></section>
-      <section class="sheet details"><Unranked/></section>
+      <section class="sheet details"><Details/></section>
     </main>
   </div>
 }

@@ -1,0 +1,48 @@
+// The answers in force, newest first.
+import fields
+import extra/data_table { DataTable }
+import ../session
+import ../words { verb }
+import ./answer_menu { AnswerMenu }
+
+data Row { number: Size, first: Text, verdict: Text, second: Text }
+Row is fields.Fields
+
+pub view Answers() {
+  live columns = [
+    data_table.column("first", "Idea", cell_class: "wrap"),
+    data_table.column("verdict", "You said", sortable: false, searchable: false),
+    data_table.column("second", "Other idea", cell_class: "wrap"),
+    data_table.actions_column("Change", width: 104),
+  ]
+  live rows = List.filled_by(session.known.answers.size, row_for).reversed()
+  live table = data_table.table(@rows, row => "{row.number}", @columns)
+
+  <DataTable
+    table={@table}
+    label="Answers"
+    empty="Your answers will be listed here, to look over or change."
+  >
+    view cell(row, field) {
+      given = session.known.answers.get(row.number) else return
+      match field {
+        "actions" => <AnswerMenu given={given}/>
+        "verdict" => {
+          <span class="muted">{row.verdict}</span>
+          if given.is_inherited { <small class="muted">" (through a removed idea)"</small> }
+        }
+        else => "{@table.cell_text(row, field)}"
+      }
+    }
+  </DataTable>
+}
+
+fn row_for(number: Size) -> Row {
+  given = session.known.answers[number]
+  Row {
+    number,
+    first: session.titles[given.first],
+    verdict: verb(given),
+    second: session.titles[given.second],
+  }
+}

@@ -1,0 +1,35 @@
+import test_tabs { css, wait }
+import ../steps { answers_listed, asked, change_answer, open_answers, pick, start_with }
+
+with test_tabs
+
+test "answers are listed newest first, and can be searched" {
+  tab = start_with("Search Export Themes Tags", 4)
+  pick(tab, "Export")
+  tab.click("They're equal")
+  expect tab.texts(css("[role=tab]")) == ["Unranked (2)", "Answers (2)"]
+  expect answers_listed(tab) == ["Themes is equal to Tags", "Export comes before Search"]
+  open_answers(tab)
+  tab.type(css("input[type=search]"), "tags")
+  wait(1s)
+  expect tab.count(css("tbody tr")) == 1
+  tab.click("Change: “Themes” is equal to “Tags”")
+  tab.click("Withdraw this answer")
+  expect asked(tab) == ["Themes", "Tags"]
+}
+
+test "a withdrawn answer takes what followed from it along" {
+  tab = start_with("A B C", 3)
+  pick(tab, "A C")
+  expect tab.texts(css(".board dd")) == ["2 pairs", "1 pair"]
+  change_answer(tab, "“A” comes before “B”", "Withdraw this answer")
+  expect tab.texts(css(".board dd")) == ["1 pair", "0 pairs"]
+  expect answers_listed(tab) == ["C comes before A"] and asked(tab) == ["B", "C"]
+}
+
+test "moving between the tabs with the arrows answers nothing" {
+  tab = start_with("A B C", 3)
+  tab.press_in("Unranked (3)", "right")
+  expect tab.is_visible("Your answers will be listed here, to look over or change.")
+  expect asked(tab) == ["A", "B"]
+}

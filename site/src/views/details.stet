@@ -1,0 +1,38 @@
+// The tabs below the question.
+import widgets/tabs
+import ../session
+import ./answers { Answers }
+import ./unranked { Unranked }
+
+type Shown = unranked | answers
+
+pub view Details() {
+  var shown = Shown.unranked
+
+  // Here the arrows move between tabs and through menus, so they mustn't answer the question too.
+  <div
+    class="stack"
+    on.keydown={if event.key is "ArrowLeft" | "ArrowRight" { event.stop_propagation() }}
+  >
+    <tabs.Tabs
+      id="details"
+      aria-label="Details"
+      items={Shown.all}
+      selected={@shown}
+      on.select={@shown = value}
+    >
+      view label(tab) {
+        match tab {
+          :unranked => "Unranked ({session.lists.unranked.size})"
+          :answers => "Answers ({session.known.answers.size})"
+        }
+      }
+    </tabs.Tabs>
+    <tabs.Panel id="details">
+      match @shown {
+        :unranked => <Unranked/>
+        :answers => <Answers/>
+      }
+    </tabs.Panel>
+  </div>
+}
