@@ -17,6 +17,7 @@
 }
 
 body { background: var(--paper) }
+dialog { background: var(--sheet) }
 h1, h2, h3, p { margin: 0 }
 h1, h2 { font-family: var(--font-heading); letter-spacing: -0.015em }
 

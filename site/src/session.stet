@@ -7,6 +7,7 @@ import ./rules/places { lay_out }
 import ./rules/progress { measure }
 import ./rules/question { next_question }
 import ./rules/ranking { rank }
+import ./rules/revision { Revision }
 
 pub type Choice = left | equal | right
 
@@ -16,6 +17,9 @@ pub data News { given: Answer, inferred_pairs: Int }
 live saved = storage.slot("backlog", Backlog(), on.outside_change: catch_up())
 var history = undo.History<Snapshot>.new(max_steps: 300)
 pub var news: News? = none
+
+// A revision that has made a circle, and is waiting for a link to be dropped.
+pub var pending: Revision? = none
 
 pub live titles = @saved.value.titles
 pub live known = @saved.value.order
@@ -55,6 +59,24 @@ pub fn withdraw(given: Answer) {
   change((edit it) => it.set_order(it.order.without(given.first, given.second)))
 }
 
+pub fn revise(wanted: Answer) { advance(Revision(@known, wanted)) }
+
+pub fn drop_link(link: Answer) {
+  var next = copy (@pending else return)
+  if link.is_about(next.wanted.first, next.wanted.second) { return cancel_revision() }
+  next.drop_link(link)
+  advance(next)
+}
+
+pub fn cancel_revision() { @pending = none }
+
+fn advance(next: Revision) {
+  match next.finish() {
+    some(revised) => change((edit it) => it.set_order(revised))
+    none => @pending = next
+  }
+}
+
 pub fn step_back() {
   var snapshot = @saved.value.snapshot()
   if @history.undo(edit snapshot) { restore(snapshot) }
@@ -80,11 +102,11 @@ fn change(make_change: fn(edit Backlog)) {
 
 fn save(changed: Backlog) {
   @saved.set(changed)
-  @news = none
+  (@news, @pending) = (none, none)
 }
 
 // Another tab has changed the backlog, and an Undo here would erase its work.
 fn catch_up() {
   @history.clear()
-  @news = none
+  (@news, @pending) = (none, none)
 }

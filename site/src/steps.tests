@@ -1,5 +1,8 @@
 // Things that a person does, for the page tests to share.
+import json
 import test_tabs { BrowserTab, css, open_tab }
+import ./rules/answer { Answer }
+import ./rules/backlog { Snapshot, Top }
 
 pub fn start_with(list: Str, top: Int) -> BrowserTab {
   tab = open_tab("/")
@@ -7,6 +10,22 @@ pub fn start_with(list: Str, top: Int) -> BrowserTab {
   tab.type("How many top places matter?", "{top}")
   tab.click("Start comparing")
   tab
+}
+
+// Opens the page on a backlog that was saved with these answers, written as in "A>B B=C".
+pub fn start_saved(list: Str, said: Str, top: Top) -> BrowserTab {
+  titles: List<Text> = list.split(' ').list().map(title => "{title}")
+  answers = said.split(' ').list().map(word => read_answer(word, titles))
+  tab = open_tab("/")
+  tab.store(:local, "backlog", json.encode(Snapshot { titles, answers, top }))
+  tab.reload()
+  tab
+}
+
+fn read_answer(word: Str, titles: [Text]) -> Answer {
+  [first, second] = word.replace("=", ">").split('>').list().filter_map(title => titles.find(title))
+    else panic("that isn't about two of the titles")
+  Answer { first, second, is_tie: word.has('=') }
 }
 
 pub fn unranked_titles(tab: BrowserTab) -> List<Text> {

@@ -1,6 +1,7 @@
 // The screen where the ranking is worked out.
 import ../session
 import ./board { Board }
+import ./circle { CircleDialog }
 import ./details { Details }
 import ./duel { Duel }
 import ./toolbar { Toolbar }
@@ -15,5 +16,6 @@ pub view Workspace() {
       <section class="sheet ranking" aria-label="Ranking"><Board/></section>
       <section class="sheet details"><Details/></section>
     </main>
+    if session.pending is some(revision) { <CircleDialog revision={revision}/> }
   </div>
 }
