@@ -1,3 +1,4 @@
+import widgets/toasts
 import widgets/tooltips
 import ./commands
 import ./session
@@ -7,6 +8,7 @@ import ./views/workspace { Workspace }
 view Page() {
   <div on.keydown={commands.press(event)}>
     if session.titles.is_empty() { <Setup/> } else { <Workspace/> }
+    <toasts.ToastList/>
     <tooltips.Tooltips/>
   </div>
 }

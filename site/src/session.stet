@@ -42,6 +42,10 @@ pub fn start(new_titles: [Text], places: Top) {
   })
 }
 
+pub fn add_ideas(new_titles: [Text]) { change((edit it) => it.add_ideas(new_titles)) }
+
+pub fn set_top(places: Top) { change((edit it) => it.set_top(places)) }
+
 pub fn choose(choice: Choice) {
   asked = copy (@pair else return)
   given = match choice {

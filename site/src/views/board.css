@@ -1,7 +1,7 @@
 .board { display: grid; grid-template-columns: minmax(0, 1fr); gap: 0.9rem }
-header { display: flex; justify-content: space-between; align-items: center; gap: 0.5rem }
-header p { font-size: 0.85rem }
-h2 { font-size: 1.6rem }
+header { display: flex; align-items: center }
+header p { margin-inline-start: auto; font-size: 0.85rem }
+h2 { min-width: 5.25rem; font-size: 1.6rem }
 h3 { color: var(--muted-foreground); font: 600 0.85rem var(--font-sans) }
 progress { width: 100%; height: 0.35rem }
 

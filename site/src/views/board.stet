@@ -1,4 +1,6 @@
 // The ranking so far.
+import icons { Icon }
+import ../rules/backlog { Top }
 import ../rules/places { Place }
 import ../session
 import ../words { ordinal }
@@ -10,6 +12,8 @@ pub view Board() {
   <div class="board">
     <header>
       <h2>"Top {@top}"</h2>
+      <Resize label="One less place" to={@top - 1}><Icon name={icons.minus}/></Resize>
+      <Resize label="One more place" to={@top + 1}><Icon name={icons.plus}/></Resize>
       <p class="muted">"{session.figures.settled_places} of {@top} settled"</p>
     </header>
     <progress
@@ -27,6 +31,18 @@ pub view Board() {
       <div><dt>"Worked out for you"</dt><dd>{pairs(session.figures.inferred_pairs)}</dd></div>
     </dl>
   </div>
+}
+
+view Resize(label: Str, to: Int, children: view()) {
+  <button
+    class="ghost icon small"
+    aria-label={label}
+    data-tip={label}
+    disabled={not (1 <= to <= session.titles.size)}
+    on.click={session.set_top(Top.of(to) else return)}
+  >
+    children()
+  </button>
 }
 
 view Places(label: Str, places: [Place], ...ol) {

@@ -34,3 +34,14 @@ test "a tie for the last top place keeps both, and a lower place shows if it's c
   expect places(tab) == ["1 A B tied", "3 C"] and tab.texts(css(".lower .title")) == ["C"]
   expect tab.is_visible("Every idea has been put in order.")
 }
+
+test "changing how many places matter starts and stops the questions" {
+  tab = start_with("A B C", 9)
+  pick(tab, "A A")
+  expect tab.is_visible("Top 3") and tab.is_disabled("One more place")
+  tab.click("One less place")
+  tab.click("One less place")
+  expect tab.is_visible("Top 1") and tab.is_disabled("One less place") and asked(tab).is_empty()
+  tab.click("One more place")
+  expect asked(tab) == ["B", "C"]
+}

@@ -1,7 +1,11 @@
 import icons { Icon }
 import ../session
+import ./add_ideas { AddIdeasDialog }
 
 pub view Toolbar() {
+  var is_adding = false
+  var new_ideas = ""
+
   <header class="toolbar">
     <h1><img src="/icon.svg" alt=""/><span>"Which Comes First"</span></h1>
     <button
@@ -22,5 +26,9 @@ pub view Toolbar() {
     >
       <Icon name={icons.redo_2}/>
     </button>
+    <button on.click={@is_adding = true}><Icon name={icons.plus}/>"Add ideas"</button>
   </header>
+  if @is_adding {
+    <AddIdeasDialog text={edit @new_ideas} on.close={@is_adding = false}/>
+  }
 }
