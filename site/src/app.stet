@@ -1,3 +1,4 @@
+import widgets/dialog
 import widgets/toasts
 import widgets/tooltips
 import ./commands
@@ -8,6 +9,7 @@ import ./views/workspace { Workspace }
 view Page() {
   <div on.keydown={commands.press(event)}>
     if session.titles.is_empty() { <Setup/> } else { <Workspace/> }
+    <dialog.ConfirmDialog/>
     <toasts.ToastList/>
     <tooltips.Tooltips/>
   </div>

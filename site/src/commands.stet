@@ -14,6 +14,8 @@ const commands: List<Command<Action>> = [
 
 var listener = shortcuts.Listener()
 
+pub view KeysHelp() { <shortcuts.Sheet commands={commands}/> }
+
 pub fn press(key: KeyEvent) {
   match @listener.press(key, commands) else return {
     // A key that's held down would answer questions that nobody has read.
@@ -21,4 +23,9 @@ pub fn press(key: KeyEvent) {
     :undo => session.step_back()
     :redo => session.step_forward()
   }
+}
+
+// Among tabs and in menus the arrows move the focus, so they mustn't answer the question too.
+pub fn keep_arrows(key: KeyEvent) {
+  if key.key is "ArrowLeft" | "ArrowRight" { key.stop_propagation() }
 }

@@ -36,11 +36,14 @@ pub live can_redo = @history.can_redo()
 pub live top_places = min(Int(@top), Int(@titles.size))
 
 pub fn start(new_titles: [Text], places: Top) {
-  change((edit it) => {
-    it.add_ideas(new_titles)
-    it.set_top(places)
-  })
+  var fresh = Backlog()
+  fresh.add_ideas(new_titles)
+  fresh.set_top(places)
+  save(fresh)
+  @history.clear()
 }
+
+pub fn erase() { start([], copy @top) }
 
 pub fn add_ideas(new_titles: [Text]) { change((edit it) => it.add_ideas(new_titles)) }
 

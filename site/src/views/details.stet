@@ -1,5 +1,6 @@
 // The tabs below the question.
 import widgets/tabs
+import ../commands { keep_arrows }
 import ../session
 import ./answers { Answers }
 import ./unranked { Unranked }
@@ -9,11 +10,7 @@ type Shown = unranked | answers
 pub view Details() {
   var shown = Shown.unranked
 
-  // Here the arrows move between tabs and through menus, so they mustn't answer the question too.
-  <div
-    class="stack"
-    on.keydown={if event.key is "ArrowLeft" | "ArrowRight" { event.stop_propagation() }}
-  >
+  <div class="stack" on.keydown={keep_arrows(event)}>
     <tabs.Tabs
       id="details"
       aria-label="Details"

@@ -1,6 +1,7 @@
 import icons { Icon }
 import ../session
 import ./add_ideas { AddIdeasDialog }
+import ./more_menu { MoreMenu }
 
 pub view Toolbar() {
   var is_adding = false
@@ -27,6 +28,7 @@ pub view Toolbar() {
       <Icon name={icons.redo_2}/>
     </button>
     <button on.click={@is_adding = true}><Icon name={icons.plus}/>"Add ideas"</button>
+    <MoreMenu/>
   </header>
   if @is_adding {
     <AddIdeasDialog text={edit @new_ideas} on.close={@is_adding = false}/>

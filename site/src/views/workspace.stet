@@ -4,6 +4,7 @@ import ./board { Board }
 import ./circle { CircleDialog }
 import ./details { Details }
 import ./duel { Duel }
+import ./finish { Finish }
 import ./toolbar { Toolbar }
 
 pub view Workspace() {
@@ -11,7 +12,7 @@ pub view Workspace() {
     <Toolbar/>
     <main>
       <div class="stage">
-        if session.pair is some(pair) { <Duel pair={pair}/> }
+        if session.pair is some(pair) { <Duel pair={pair}/> } else { <Finish/> }
       </div>
       <section class="sheet ranking" aria-label="Ranking"><Board/></section>
       <section class="sheet details"><Details/></section>

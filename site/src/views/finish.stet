@@ -1,0 +1,38 @@
+// Takes the question's place once there's nothing left to ask.
+import icons { Icon }
+import ../session
+import ../sharing
+
+pub view Finish() {
+  live winners = session.lists.ranked.filter(it => it.best == 1).map(it => session.titles[it.idea])
+
+  <section class="finish" aria-label="Result">
+    <span class="cup"><Icon name={icons.trophy}/></span>
+    <div role="status">
+      <p class="lead">
+        if @winners.size == 1 { "This comes first" } else { "These come first" }
+      </p>
+      <h2>{@winners.join(" · ")}</h2>
+    </div>
+    <p class="summary">
+      {summary(
+        session.top_places,
+        session.lists.ranked.count(it => it.is_settled()),
+        session.titles.size,
+      )}
+    </p>
+    <div class="row">
+      <button class="primary" on.click={sharing.copy_ranking()}>
+        <Icon name={icons.clipboard}/>"Copy the ranking"
+      </button>
+      <button on.click={sharing.download_ranking()}>
+        <Icon name={icons.download}/>"Download CSV"
+      </button>
+    </div>
+  </section>
+}
+
+fn summary(top: Int, settled: Int, size: Int) -> Text {
+  if settled == size { return "The whole list is in order." }
+  "Your top {top} is settled. Nothing that's left to ask could change it."
+}

@@ -1,0 +1,55 @@
+import csv
+import test_tabs { css }
+import ../steps { asked, pick, start_saved, start_with }
+
+with test_tabs
+
+test "the result names the winner, and the keys then do nothing" {
+  tab = start_with("A B C", 1)
+  pick(tab, "B B")
+  tab.press("left")
+  expect tab.texts(css(".finish h2")) == ["B"] and tab.is_visible("Answers (2)")
+  expect tab.is_visible("Your top 1 is settled. Nothing that's left to ask could change it.")
+  tab.click("Copy the ranking")
+  expect tab.copied() == "1. B\n\nUnranked\n- A (2nd–3rd)\n- C (2nd–3rd)"
+}
+
+test "a tie for first names both" {
+  tab = start_saved("A B C", "C>A B=C", 1)
+  expect tab.texts(css(".finish h2")) == ["B · C"] and tab.is_visible("The whole list is in order.")
+  tab.click("Copy the ranking")
+  expect tab.copied() == "1. B\n1. C\n3. A"
+}
+
+test "a ranking that's taken out halfway says what isn't certain" {
+  tab = start_saved("A B,b C", "C>A C>B,b", 3)
+  tab.click("More")
+  tab.click("Copy as text")
+  expect tab.copied() == "1. C\n2. A (may fall to 3rd)\n\nUnranked\n- B,b (2nd–3rd)"
+  tab.click("More")
+  tab.click("Download as CSV")
+  rows = csv.rows(tab.downloads()[0].text(), ',').map(row => row.join("|"))
+  expect rows[1..] == ["1|C|settled|1|1", "2|A|may fall|2|3", "|B,b|unranked|2|3"]
+}
+
+test "starting a new list asks first" {
+  tab = start_with("A B", 1)
+  expect tab.is_disabled("Undo")
+  tab.click("More")
+  tab.press("left")
+  tab.click("Start a new list")
+  tab.press("escape")
+  expect asked(tab) == ["A", "B"]
+  tab.click("More")
+  tab.click("Start a new list")
+  tab.click("Erase")
+  tab.reload()
+  expect tab.value("Paste your ideas") == ""
+}
+
+test "the keys are listed" {
+  tab = start_with("A B", 1)
+  tab.click("More")
+  tab.click("Show the keys")
+  expect tab.is_visible("The left one comes first")
+}
