@@ -1,6 +1,7 @@
 // The page's state. Every change to the backlog goes through here, and is saved at once.
 import storage
 import extra/undo
+import widgets/toasts
 import ./rules/answer { Answer }
 import ./rules/backlog { Backlog, Snapshot, Top }
 import ./rules/places { lay_out }
@@ -8,6 +9,7 @@ import ./rules/progress { measure }
 import ./rules/question { next_question }
 import ./rules/ranking { rank }
 import ./rules/revision { Revision }
+import ./words { sentence }
 
 pub type Choice = left | equal | right
 
@@ -20,6 +22,9 @@ pub var news: News? = none
 
 // A revision that has made a circle, and is waiting for a link to be dropped.
 pub var pending: Revision? = none
+
+// The idea whose sheet is open.
+pub var opened: Size? = none
 
 pub live titles = @saved.value.titles
 pub live known = @saved.value.order
@@ -46,6 +51,18 @@ pub fn start(new_titles: [Text], places: Top) {
 pub fn erase() { start([], copy @top) }
 
 pub fn add_ideas(new_titles: [Text]) { change((edit it) => it.add_ideas(new_titles)) }
+
+pub fn open_idea(idea: Size) { @opened = idea }
+
+pub fn close_idea() { @opened = none }
+
+pub fn rename(idea: Size, title: Str) { change((edit it) => it.rename(idea, title)) }
+
+pub fn remove_idea(idea: Size) {
+  toasts.show("Removed “{@titles[idea]}”.")
+  @opened = none
+  change((edit it) => it.remove_idea(idea))
+}
 
 pub fn set_top(places: Top) { change((edit it) => it.set_top(places)) }
 
@@ -78,9 +95,11 @@ pub fn drop_link(link: Answer) {
 pub fn cancel_revision() { @pending = none }
 
 fn advance(next: Revision) {
-  match next.finish() {
-    some(revised) => change((edit it) => it.set_order(revised))
-    none => @pending = next
+  if next.finish() is some(revised) {
+    change((edit it) => it.set_order(revised))
+    toasts.show("Now {sentence(next.wanted, @titles)}.")
+  } else {
+    @pending = next
   }
 }
 
@@ -115,5 +134,5 @@ fn save(changed: Backlog) {
 // Another tab has changed the backlog, and an Undo here would erase its work.
 fn catch_up() {
   @history.clear()
-  (@news, @pending) = (none, none)
+  (@news, @pending, @opened) = (none, none, none)
 }

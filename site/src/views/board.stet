@@ -4,6 +4,7 @@ import ../rules/backlog { Top }
 import ../rules/places { Place }
 import ../session
 import ../words { ordinal }
+import ./idea_link { IdeaLink }
 
 pub view Board() {
   live top = session.top_places
@@ -51,7 +52,7 @@ view Places(label: Str, places: [Place], ...ol) {
       <li class="place" class.settled={place.is_settled()} class.first={place.number == 1}>
         <span class="medal">"{place.number}"</span>
         <div class="holders">
-          for idea in place.ideas { <span class="title">{session.titles[idea]}</span> }
+          for idea in place.ideas { <IdeaLink idea={idea}/> }
           if place.ideas.is_empty() { <span class="muted">"Still open"</span> }
         </div>
         if place.worst is some(worst) and worst > place.number {

@@ -2,6 +2,7 @@
 import ../rules/standing { Standing }
 import ../session
 import ../words { place_range }
+import ./idea_link { IdeaLink }
 
 pub view Unranked() {
   live all = session.lists.unranked
@@ -27,7 +28,7 @@ view Group(heading: Str, ideas: [Standing], ...div) {
     <ul>
       for it in ideas {
         <li>
-          <span class="title">{session.titles[it.idea]}</span>
+          <IdeaLink idea={it.idea}/>
           <RangeBar range={it}/>
           <span class="range">{place_range(it)}</span>
         </li>

@@ -5,6 +5,7 @@ import ./circle { CircleDialog }
 import ./details { Details }
 import ./duel { Duel }
 import ./finish { Finish }
+import ./idea_sheet { IdeaSheet }
 import ./toolbar { Toolbar }
 
 pub view Workspace() {
@@ -17,6 +18,7 @@ pub view Workspace() {
       <section class="sheet ranking" aria-label="Ranking"><Board/></section>
       <section class="sheet details"><Details/></section>
     </main>
+    if session.opened is some(idea) { <IdeaSheet key={idea} idea={idea}/> }
     if session.pending is some(revision) { <CircleDialog revision={revision}/> }
   </div>
 }

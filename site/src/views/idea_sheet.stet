@@ -1,0 +1,123 @@
+// All about one idea: where it stands and why, with ways to rename it, move it or remove it.
+import icons { Icon }
+import unicode
+import widgets/combobox { Combobox }
+import widgets/dialog
+import ../rules/answer { Answer }
+import ../rules/chain { shortest_chain }
+import ../rules/paste { is_same_title, tidy }
+import ../rules/standing { standings }
+import ../session
+import ../words { place_range, sentence, verb }
+import ./answer_menu { AnswerMenu }
+
+pub view IdeaSheet(idea: Size) {
+  live standing = standings(session.known)[idea]
+  live own = session.known.answers.filter(it => it.mentions(idea))
+
+  <dialog.Sheet
+    side={:right}
+    class="idea-sheet"
+    aria-labelledby="idea-title"
+    on.close={session.close_idea()}
+  >
+    <div class="parts">
+      <header>
+        <hgroup>
+          <h2 id="idea-title">{session.titles[idea]}</h2>
+          <p>
+            if @standing.is_settled() { "Settled in " } else { "Could come " } {place_range(
+              @standing
+            )}
+          </p>
+        </hgroup>
+        <button class="ghost icon" aria-label="Close" on.click={session.close_idea()}>
+          <Icon name={icons.x}/>
+        </button>
+      </header>
+      <Comparison idea={idea}/>
+      <div class="own">
+        <h3>"Your answers about it"</h3>
+        if @own.is_empty() { <p class="muted">"It hasn't come up yet."</p> }
+        <AnswerList answers={@own}/>
+      </div>
+      <RenameForm idea={idea}/>
+      <button class="danger" on.click={session.remove_idea(idea)}>
+        <Icon name={icons.trash_2}/>"Remove this idea"
+      </button>
+    </div>
+  </dialog.Sheet>
+}
+
+view Comparison(idea: Size) {
+  var query = ""
+  live others = session.known.ideas().filter(it => it != idea)
+  live matches =
+    @others.filter(it => unicode.lower(session.titles[it]).contains(unicode.lower(@query)))
+  live chosen: Size? = @others.first_where(it => is_same_title(session.titles[it], @query))
+
+  <div class="why">
+    <label for="compared">"How does it compare with…"</label>
+    <Combobox
+      id="compared"
+      placeholder="Another idea"
+      mode={:auto_highlight}
+      text={@query}
+      options={@matches}
+      on.input={@query = value}
+      on.pick={@query = session.titles[value]}
+    >
+      view row(other) { {session.titles[other]} }
+    </Combobox>
+    if @chosen is some(other) {
+      if session.known.leads(idea, other) {
+        <Reasons high={idea} low={other}/>
+      } else if session.known.leads(other, idea) {
+        <Reasons high={other} low={idea}/>
+      } else {
+        <p class="verdict">"Your answers don't put these two in order."</p>
+      }
+    }
+  </div>
+}
+
+view Reasons(high: Size, low: Size) {
+  live verdict = Answer { first: high, second: low, is_tie: session.known.leads(low, high) }
+
+  <p class="verdict">"{sentence(@verdict, session.titles)}, because you said:"</p>
+  <AnswerList answers={shortest_chain(session.known, high, low)}/>
+  if not @verdict.is_tie {
+    <button on.click={session.revise(@verdict.reversed())}>
+      "It should be the other way round"
+    </button>
+  }
+}
+
+view AnswerList(answers: [Answer]) {
+  <ul>
+    for i, given in answers key i {
+      <li>
+        <p>
+          <b>{session.titles[given.first]}</b>" {verb(given)} "<b>{session.titles[given.second]}</b>
+        </p>
+        <AnswerMenu given={given}/>
+      </li>
+    }
+  </ul>
+}
+
+view RenameForm(idea: Size) {
+  var typed: Text = session.titles[idea]
+  live title = tidy(@typed)
+  live is_taken =
+    session.known.ideas().any(it => it != idea and is_same_title(session.titles[it], @title))
+  live is_ready = not @title.is_empty() and not @is_taken and @title != session.titles[idea]
+
+  <form on.submit={if @is_ready { session.rename(idea, @title) }}>
+    <label>"Title" <input value={edit @typed}/></label>
+    <button disabled={not @is_ready}>"Rename"</button>
+    if @is_taken {
+      <small class="danger" role="alert">"Another idea has that title."</small>
+    }
+  </form>
+}

@@ -1,0 +1,81 @@
+import test_tabs { BrowserTab, css, open_tab }
+import ../steps { answers_listed, asked, places, start_saved }
+
+with test_tabs
+
+fn open_idea(tab: BrowserTab, title: Str) { tab.click(css(".title", text: title)) }
+
+fn compare_with(tab: BrowserTab, start: Str) {
+  tab.type("How does it compare with…", start)
+  tab.press("enter")
+}
+
+test "an idea's sheet explains its order against any other" {
+  tab = start_saved("Ant Bee Cat Dog", "Ant>Bee Cat=Bee Ant>Dog", 1)
+  open_idea(tab, "Cat")
+  expect tab.is_visible("Could come 2nd–3rd")
+    and tab.texts(css(".own p")) == ["Cat is equal to Bee"]
+  compare_with(tab, "an")
+  expect tab.texts(css(".why p")) == [
+    "“Ant” comes before “Cat”, because you said:",
+    "Ant comes before Bee",
+    "Bee is equal to Cat",
+  ]
+  compare_with(tab, "b")
+  expect tab.texts(css(".verdict")) == ["“Cat” is equal to “Bee”, because you said:"]
+  compare_with(tab, "d")
+  expect tab.texts(css(".why p")) == ["Your answers don't put these two in order."]
+}
+
+test "disagreeing with an order that was worked out shows its circle" {
+  tab = start_saved("A B C", "A>B B>C", 3)
+  open_idea(tab, "C")
+  compare_with(tab, "A")
+  tab.click("It should be the other way round")
+  tab.click("Drop: “B” comes before “C”")
+  expect tab.is_visible("Settled in 1st") and tab.is_visible("Now “C” comes before “A”.")
+  tab.click("Close")
+  expect places(tab) == ["1 C", "2 A", "3 B"]
+}
+
+test "an idea can be renamed, but not to a blank or to another's title" {
+  tab = start_saved("A B", "B>A", 2)
+  open_idea(tab, "A")
+  tab.type("Title", "  ")
+  expect tab.is_disabled("Rename")
+  tab.type("Title", " b")
+  expect tab.is_disabled("Rename") and tab.is_visible("Another idea has that title.")
+  tab.type("Title", "a")
+  tab.click("Rename")
+  tab.click("Close")
+  expect places(tab) == ["1 B", "2 a"]
+}
+
+test "removing an idea keeps the others in order, and can be undone" {
+  tab = start_saved("A B C", "C>B B>A", 3)
+  open_idea(tab, "B")
+  tab.click("Remove this idea")
+  expect places(tab) == ["1 C", "2 A"] and asked(tab).is_empty()
+  expect answers_listed(tab) == ["C comes before (through a removed idea) A"]
+  tab.click("Undo")
+  expect places(tab) == ["1 C", "2 B", "3 A"]
+}
+
+test "removing every idea leads back to the first screen" {
+  tab = start_saved("A B", "A>B", 2)
+  for title in ["B", "A"] {
+    open_idea(tab, title)
+    tab.click("Remove this idea")
+  }
+
+  expect tab.is_visible("Paste your ideas")
+}
+
+test "the sheet closes if another tab changes the list" {
+  tab = start_saved("A B C", "A>B B>C", 3)
+  open_idea(tab, "C")
+  other = open_tab("/")
+  open_idea(other, "A")
+  other.click("Remove this idea")
+  expect not tab.is_visible("Remove this idea") and places(tab) == ["1 B", "2 C"]
+}
