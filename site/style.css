@@ -20,8 +20,10 @@ body { background: var(--paper) }
 dialog { background: var(--sheet) }
 h1, h2, h3, p { margin: 0 }
 h1, h2 { font-family: var(--font-heading); letter-spacing: -0.015em }
+dialog h2 { font-size: 1.7rem; line-height: 1.15 }
 
 .sheet {
+  --background: var(--sheet);
   background: var(--sheet);
   border: 1px solid var(--rule);
   border-radius: 1.125rem;

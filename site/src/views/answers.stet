@@ -1,6 +1,6 @@
 // The answers in force, newest first.
 import fields
-import extra/data_table { DataTable }
+import extra/data_table
 import ../session
 import ../words { verb }
 import ./answer_menu { AnswerMenu }
@@ -18,7 +18,8 @@ pub view Answers() {
   live rows = List.filled_by(session.known.answers.size, row_for).reversed()
   live table = data_table.table(@rows, row => "{row.number}", @columns)
 
-  <DataTable
+  <data_table.Search table={@table} label="Search the answers"/>
+  <data_table.Table
     table={@table}
     label="Answers"
     empty="Your answers will be listed here, to look over or change."
@@ -34,7 +35,8 @@ pub view Answers() {
         else => "{@table.cell_text(row, field)}"
       }
     }
-  </DataTable>
+  </data_table.Table>
+  <data_table.Footer table={@table}/>
 }
 
 fn row_for(number: Size) -> Row {

@@ -1,6 +1,7 @@
 .board { display: grid; grid-template-columns: minmax(0, 1fr); gap: 0.9rem }
 header { display: flex; align-items: center }
 header p { margin-inline-start: auto; font-size: 0.85rem }
+.hint { font-size: 0.8rem }
 h2 { min-width: 5.25rem; font-size: 1.6rem }
 h3 { color: var(--muted-foreground); font: 600 0.85rem var(--font-sans) }
 progress { width: 100%; height: 0.35rem }
@@ -18,7 +19,7 @@ ol { display: grid; gap: 0.35rem; margin: 0; padding: 0 }
 }
 .holders { display: grid; flex: 1; justify-items: start; gap: 0.2rem; min-width: 0 }
 .holders .muted { font-size: 0.85rem; font-style: italic }
-small { color: var(--muted-foreground); font-weight: 400; white-space: nowrap }
+small { color: var(--muted-foreground); font-weight: 400; text-align: end; white-space: nowrap }
 
 .medal {
   display: grid;

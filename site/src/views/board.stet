@@ -27,6 +27,7 @@ pub view Board() {
       <h3>"Also certain"</h3>
       <Places label="Lower places" places={@lower} class="lower"/>
     }
+    <p class="hint muted">"Open any idea to see why it stands where it does."</p>
     <dl>
       <div><dt>"You answered"</dt><dd>{pairs(session.known.answers.size)}</dd></div>
       <div><dt>"Worked out for you"</dt><dd>{pairs(session.figures.inferred_pairs)}</dd></div>
@@ -56,7 +57,10 @@ view Places(label: Str, places: [Place], ...ol) {
           if place.ideas.is_empty() { <span class="muted">"Still open"</span> }
         </div>
         if place.worst is some(worst) and worst > place.number {
-          <small>"may fall to {ordinal(worst)}"</small>
+          <small>
+            if place.ideas.size > 1 { "tied, and " <br/> }
+            "may fall to {ordinal(worst)}"
+          </small>
         } else if place.ideas.size > 1 {
           <small>"tied"</small>
         }

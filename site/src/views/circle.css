@@ -1,5 +1,5 @@
 .circle { width: min(54rem, 100vw - 1.5rem); max-width: none }
-h2 { font-size: 1.8rem; outline: none }
+h2 { outline: none }
 
 .choices {
   display: grid;

@@ -25,7 +25,7 @@ pub view Details() {
         }
       }
     </tabs.Tabs>
-    <tabs.Panel id="details">
+    <tabs.Panel id="details" class="stack">
       match @shown {
         :unranked => <Unranked/>
         :answers => <Answers/>

@@ -14,7 +14,7 @@ h2 { flex: none; font-size: 2.1rem }
   place-items: center;
   gap: 0.75rem;
   min-height: 14rem;
-  padding: 2rem 2.5rem 1rem;
+  padding: 2rem 3rem 1rem;
   border: 2px solid color-mix(in srgb, currentColor 30%, transparent);
   border-radius: 1.25rem;
   cursor: pointer;

@@ -12,7 +12,9 @@ pub view Finish() {
       <p class="lead">
         if @winners.size == 1 { "This comes first" } else { "These come first" }
       </p>
-      <h2>{@winners.join(" · ")}</h2>
+      <h2>
+        if @winners.size <= 3 { {@winners.join(" · ")} } else { "{@winners.size} equal ideas" }
+      </h2>
     </div>
     <p class="summary">
       {summary(

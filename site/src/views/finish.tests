@@ -53,3 +53,8 @@ test "the keys are listed" {
   tab.click("Show the keys")
   expect tab.is_visible("The left one comes first")
 }
+
+test "a large tie for first is counted, and not spelled out" {
+  tab = start_saved("A B C D", "A=B C=D B=C", 1)
+  expect tab.texts(css(".finish h2")) == ["4 equal ideas"]
+}

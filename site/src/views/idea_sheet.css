@@ -4,7 +4,6 @@
 
 header { display: flex; justify-content: space-between; align-items: start; gap: 1rem }
 header button, li :global(button) { flex: none }
-h2 { font-size: 1.8rem; line-height: 1.15 }
 h3, label { font: 600 0.9rem var(--font-sans) }
 input { font-weight: 400 }
 
@@ -24,3 +23,4 @@ li {
 .why li { background: var(--right-wash) }
 
 form { display: grid; grid-template-columns: 1fr auto; align-items: end; gap: 0.5rem }
+form button { align-self: end }

@@ -1,6 +1,6 @@
 .running { --bar: var(--right) }
 .out { --bar: var(--muted-foreground) }
-.running + .out { margin-top: 1.5rem }
+.running + .out { margin-top: 0.5rem }
 
 header { display: flex; justify-content: space-between; align-items: baseline; gap: 1rem }
 h3 { font: 600 0.85rem var(--font-sans) }
