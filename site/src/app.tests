@@ -1,0 +1,45 @@
+// Whole sessions. Each view's own tests are beside it.
+import test_tabs { css }
+import ./steps { asked, change_answer, places, start_saved, start_with }
+
+with test_tabs
+
+test "sixty ideas are ranked, and each shows exactly once all the way" {
+  set_time_limit(3m)
+
+  // Each idea is named for its true place, and they're pasted out of order.
+  titles = List.filled_by(60, i => "#{(i * 37 % 60 + 1).zero_pad(2)}")
+  tab = start_with(titles.join(" "), 10)
+  var seen = Set<List<Text>>()
+  while asked(tab) is [left, right] {
+    is_new = seen.add([left, right])
+    expect is_new and tab.texts(css(".title")).sorted() == titles.sorted()
+    tab.press(if left < right { "left" } else { "right" })
+  }
+
+  expect places(tab)[..10] == List.filled_by(10, i => "{i + 1} #{(i + 1).zero_pad(2)}")
+  expect seen.size <= 110 and tab.is_visible("Answers ({seen.size})")
+}
+
+test "a long title fits a phone's screen" {
+  long = "Supercalifragilistic".repeat(6)
+  tab = start_saved("{long} B C {long}2", "{long}>B {long}>C C>B", 2)
+  tab.resize(360, 740)
+  expect not tab.overflows_horizontally(css("html"))
+  change_answer(tab, "“{long}” comes before “B”", "Put “B” first")
+  expect not tab.overflows_horizontally(css("html"))
+    and not tab.overflows_horizontally(css("dialog"))
+  tab.press("escape")
+  tab.click(css(".title", text: long))
+  expect not tab.overflows_horizontally(css("dialog"))
+}
+
+test "random clicking never panics, or shows an idea twice" {
+  set_time_limit(3m)
+  tab = start_saved("A B C D E", "A>D A>B B>D A>C D=C", 3)
+  for _ in 0..8 {
+    tab.run_random_steps(15)
+    shown = tab.texts(css(".title"))
+    expect Set.of(shown).size == shown.size
+  }
+}
