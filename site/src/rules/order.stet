@@ -14,7 +14,7 @@ pub type Order { pub readonly size: Size, pub readonly answers: List<Answer>, gr
       and @grid[answer.first][answer.second]
       and @grid[answer.second][answer.first] == answer.is_tie
   }
-  // Nothing is guessed: what's known is true of every ranking that agrees with the answers.
+  // What's known is true of every ranking that agrees with the answers.
   claim every places: List<Int> {
     if is_possible(places, @size, @answers) { is_true_of(@grid, places) }
   }
@@ -74,7 +74,11 @@ pub fn Order.from_answers(size: Size, answers: [Answer]) -> Order? {
   order
 }
 
-pub fn Order.ideas(self) -> List<Size> { List.filled_by(@size, idea => idea) }
+pub fn Order.ideas(self) -> List<Size> {
+  claim result.size == @size and every at, idea in result { idea == at }
+
+  List.filled_by(@size, idea => idea)
+}
 
 // Whether a is known to be ahead of b or level with it.
 pub fn Order.leads(self, a: Int, b: Int) -> Bool {
@@ -137,6 +141,19 @@ pub proof fn allows_what_is_possible(order: Order, answer: Answer) {
   claim every places: List<Int> {
     if is_possible(places, order.size, order.answers) and obeys(places, answer) {
       not order.contradicts(answer)
+    }
+  }
+}
+
+// Nothing is guessed: a pair that's known has the same order in every ranking that could be true.
+pub proof fn never_guesses(order: Order) {
+  claim every places: List<Int> {
+    if is_possible(places, order.size, order.answers) {
+      every a in 0..order.size {
+        every b in 0..order.size {
+          if order.knows(a, b) { order.is_before(b, a) == (places[b] < places[a]) }
+        }
+      }
     }
   }
 }
