@@ -124,7 +124,8 @@ fn link(edit grid: Grid, high: Size, low: Size) {
 
   behind = copy grid[low]
   for edit row in grid {
-    if row[high] { row = List.filled_by(row.size, b => row[b] or behind[b]) }
+    // A row that already leads `low` has nothing to learn.
+    if row[high] and not row[low] { row = List.filled_by(row.size, b => row[b] or behind[b]) }
   }
 }
 
