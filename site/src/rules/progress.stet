@@ -8,7 +8,8 @@ pub data Progress {
   settled_places: Int,
   // How many ideas could take the place after those.
   contender_count: Int,
-  // The pairs whose order is known although no answer is about them.
+  // Every pair whose order is known is counted in one of these two.
+  answered_pairs: Int,
   inferred_pairs: Int,
 }
 
@@ -18,6 +19,7 @@ pub fn measure(order: Order, top: Int) -> Progress {
 
   // Each idea that's in no order with this one widens its range by a place.
   known_pairs = all.sum(it => order.size - 1 - (it.worst - it.best)) / 2
+  answered_pairs = order.answers.count(it => not it.is_inherited)
   Progress {
     settled_places: if racing.first() is some(first) {
       first.best - 1
@@ -25,6 +27,7 @@ pub fn measure(order: Order, top: Int) -> Progress {
       min(top, Int(order.size))
     },
     contender_count: racing.size,
-    inferred_pairs: known_pairs - order.answers.size,
+    answered_pairs,
+    inferred_pairs: known_pairs - answered_pairs,
   }
 }

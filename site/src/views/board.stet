@@ -29,7 +29,7 @@ pub view Board() {
     }
     <p class="hint muted">"Open any idea to see why it stands where it does."</p>
     <dl>
-      <div><dt>"You answered"</dt><dd>{pairs(session.known.answers.size)}</dd></div>
+      <div><dt>"You answered"</dt><dd>{pairs(session.figures.answered_pairs)}</dd></div>
       <div><dt>"Worked out for you"</dt><dd>{pairs(session.figures.inferred_pairs)}</dd></div>
     </dl>
   </div>

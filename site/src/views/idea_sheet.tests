@@ -57,6 +57,7 @@ test "removing an idea keeps the others in order, and can be undone" {
   tab.click("Remove this idea")
   expect places(tab) == ["1 C", "2 A"] and asked(tab).is_empty()
   expect answers_listed(tab) == ["C comes before (through a removed idea) A"]
+  expect tab.texts(css(".board dd")) == ["0 pairs", "1 pair"]
   tab.click("Undo")
   expect places(tab) == ["1 C", "2 B", "3 A"]
 }
