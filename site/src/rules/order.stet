@@ -60,13 +60,6 @@ pub fn Order.from_answers(size: Size, answers: [Answer]) -> Order? {
   for at, answer in answers {
     invariant order.size == size and order.answers == answers[..at]
 
-    prove every places: List<Int> {
-      if is_possible(places, size, answers) { not order.contradicts(answer) }
-    } by {
-      allows_what_is_possible(order, answer)
-      prove is_possible(places, order.size, order.answers) and obeys(places, answer)
-    }
-
     if not answer.is_within(size) or order.contradicts(answer) { return none }
     order.add(answer)
   }

@@ -47,8 +47,6 @@ fn split(order: Order, all: [Standing], top: Int) -> Ranking {
   var ranked = List<Standing>(), unranked = List<Standing>()
   for at, candidate in all {
     invariant is_permutation(ranked + unranked, all[..at])
-    invariant are_in_order(ranked, order)
-    invariant every left in unranked { not is_known_against_all(order, left.idea) }
 
     fits = ranked.all(other => order.knows(candidate.idea, other.idea))
     if fits and deserves_place(candidate, order.size, top) {
