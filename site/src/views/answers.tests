@@ -29,7 +29,7 @@ test "a withdrawn answer takes what followed from it along" {
 
 test "moving between the tabs with the arrows answers nothing" {
   tab = start_with("A B C", 3)
-  tab.press_in("Unranked (3)", "right")
+  tab.press_in("Unranked (3)", each("left", "right"))
   expect tab.is_visible("Your answers will be listed here, to look over or change.")
   expect asked(tab) == ["A", "B"]
 }

@@ -15,6 +15,8 @@ test "places start open, are pencilled in, and are then settled" {
   expect tab.texts(css(".range")) == ["2nd–4th", "3rd–4th"]
   pick(tab, "B")
   expect places(tab) == ["1 D", "2 B"] and tab.is_visible("2 of 2 settled")
+  expect tab.attribute(css("progress"), "value") == "2"
+    and tab.attribute(css("progress"), "max") == "2"
   expect asked(tab).is_empty() and unranked_titles(tab) == ["A", "C"]
   expect tab.texts(css(".board dd")) == ["4 pairs", "1 pair"]
 }
