@@ -5,6 +5,7 @@ h2 { outline: none }
   display: grid;
   grid-template-columns: repeat(auto-fit, minmax(min(19rem, 100%), 1fr));
   gap: 0 1.5rem;
+  margin-top: 0.75rem;
   align-items: center;
 }
 ol { display: grid; gap: 0.4rem; margin: 0; padding: 0 }

@@ -14,7 +14,7 @@ text { fill: currentColor; font-size: 4px; font-weight: 700; text-anchor: middle
   position: absolute;
   translate: -50% -50%;
   width: max-content;
-  max-width: 30%;
+  max-width: 28%;
   padding: 0.3rem;
   border: 1.5px solid var(--foreground);
   border-radius: 0.6rem;

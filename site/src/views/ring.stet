@@ -32,7 +32,7 @@ pub view Ring(links: [Answer], pointed_at: Size?) {
 view Arc(from: F64, to: F64, number: Int, is_tie: Bool) {
   middle = (from + to) / 2.0
   (start, end) = (point(from, radius), point(to, radius))
-  label = point(middle, radius - 8.5)
+  label = point(middle, radius + 7.5)
 
   <path d="M {start.0} {start.1} A {radius} {radius} 0 0 1 {end.0} {end.1}"/>
   <g transform="rotate({middle} {center} {center}) translate({center} {center - radius})">
