@@ -8,7 +8,7 @@ pub fn read_list(text: Str, existing: [Text]) -> Pasted {
   var seen = Set.of(existing.map(title => unicode.name_key(title))), pasted = Pasted {}
   for line in text.lines() {
     title = without_checkbox(without_bullet(tidy(line)))
-    if title.is_empty() { continue }
+    if title.is_blank() { continue }
     if seen.add(unicode.name_key(title)) {
       pasted.titles.push(title)
     } else {

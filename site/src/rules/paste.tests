@@ -14,6 +14,10 @@ test "repeats are counted and left out, whatever their case or spacing" {
   expect pasted == Pasted { titles: ["Café menu", "Export"], repeat_count: 2 }
 }
 
+test "a line of invisible characters is blank too" {
+  expect read_list("\u{200d}\n- \u{200d}\nSearch", []).titles == ["Search"]
+}
+
 test "no title is ever blank" (text: Text) {
   expect read_list(text, []).titles.all(title => not title.is_blank())
 }

@@ -111,7 +111,7 @@ view RenameForm(idea: Size) {
   live title = tidy(@typed)
   live is_taken =
     session.known.ideas().any(it => it != idea and is_same_title(session.titles[it], @title))
-  live is_ready = not @title.is_empty() and not @is_taken and @title != session.titles[idea]
+  live is_ready = not @title.is_blank() and not @is_taken and @title != session.titles[idea]
 
   <form on.submit={if @is_ready { session.rename(idea, @title) }}>
     <label>"Title" <input value={edit @typed}/></label>
