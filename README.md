@@ -29,7 +29,7 @@ The claims are in site/src/rules/, and hold for every list and any answers.
 
 **Ideas that haven't been put in order are unranked, and each idea appears exactly once.** It's proved that the ranked and unranked lists together hold each idea once, that the answers put the ranked ones in just the order that they're listed in, and that an idea whose place is certain is never unranked. (ranking.stet)
 
-It's also proved that adding ideas loses no answer, and that each step of a revision removes only the answer that it replaces or the link that's dropped.
+It's also proved that adding ideas loses no answer, and that each step of a revision removes only the answer that it replaces or the link that's dropped. That relies on `Answer.is_about` to match an answer to its pair, which is only tested.
 
 ### What's only tested
 
