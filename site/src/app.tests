@@ -1,6 +1,6 @@
 // Whole sessions. Each view's own tests are beside it.
 import test_tabs { css }
-import ./steps { asked, change_answer, places, start_saved, start_with }
+import ./steps { asked, change_answer, places, start_saved, start_with, unranked_titles }
 
 with test_tabs
 
@@ -15,6 +15,10 @@ test "sixty ideas are ranked, and each shows exactly once all the way" {
     is_new = seen.add([left, right])
     expect is_new and tab.texts(css(".title")).sorted() == titles.sorted()
     tab.press(if left < right { "left" } else { "right" })
+
+    // It takes 59 answers to put any one idea in order with all the others.
+    expect (unranked_titles(tab).size == 60) == (seen.size <= 58)
+    expect not tab.has_text(css(".board"), "may fall to")
   }
 
   expect places(tab)[..10] == List.filled_by(10, i => "{i + 1} #{(i + 1).zero_pad(2)}")

@@ -1,4 +1,5 @@
 // Things that a person does, for the page tests to share.
+import csv
 import json
 import test_tabs { BrowserTab, css, open_tab }
 import ./rules/answer { Answer }
@@ -32,6 +33,11 @@ pub fn unranked_titles(tab: BrowserTab) -> List<Text> {
   tab.texts(css(".running .title, .out .title"))
 }
 
+// Each unranked idea with its range, as in "A 1st–3rd".
+pub fn unranked(tab: BrowserTab) -> List<Text> {
+  tab.texts(css(".running li, .out li")).map(on_one_line)
+}
+
 pub fn asked(tab: BrowserTab) -> List<Text> { tab.texts(css(".pick .idea")) }
 
 // Picks each of these ideas in turn, as in "B C B".
@@ -57,4 +63,24 @@ pub fn change_answer(tab: BrowserTab, said: Str, choice: Str) {
   open_answers(tab)
   tab.click("Change: {said}")
   tab.click(choice)
+}
+
+pub fn add_idea(tab: BrowserTab, title: Str) {
+  tab.click("Add ideas")
+  tab.type("New ideas", title)
+  tab.click("Add to the list")
+}
+
+pub fn copy_text(tab: BrowserTab) -> Text? {
+  tab.click("More")
+  tab.click("Copy as text")
+  tab.copied()
+}
+
+// The rows below the CSV's heading, as in "1|C|settled|1|1".
+pub fn download_rows(tab: BrowserTab) -> List<Text> {
+  tab.click("More")
+  tab.click("Download as CSV")
+  file = tab.downloads().last() else panic("nothing was downloaded")
+  csv.rows(file.text(), ',')[1..].map(row => row.join("|"))
 }

@@ -1,5 +1,8 @@
-import test_tabs { css }
-import ../steps { asked, pick, places, start_saved, start_with, unranked_titles }
+import test_tabs { BrowserTab, css }
+import ../steps {
+  add_idea, asked, change_answer, copy_text, download_rows, pick, places, start_saved, start_with,
+  unranked, unranked_titles,
+}
 
 with test_tabs
 
@@ -14,6 +17,58 @@ test "a new idea is unranked until it has been slotted into the order" {
   expect unranked_titles(tab) == ["New"] and asked(tab) == ["B", "New"]
   pick(tab, "New A")
   expect places(tab) == ["1 A", "2 New", "3 B", "4 C"] and asked(tab).is_empty()
+}
+
+const all_pencilled: List<Text> = [
+  "1 A may fall to 2nd",
+  "2 B may fall to 3rd",
+  "3 C may fall to 4th",
+]
+
+// A, B and C are settled in that order, and then D is added.
+fn add_to_settled_list() -> BrowserTab {
+  tab = start_with("A B C", 3)
+  pick(tab, "A A B")
+  add_idea(tab, "D")
+  tab
+}
+
+test "settled places stay in pencil, after a reload and in what's taken out" {
+  tab = add_to_settled_list()
+  if each(false, true) { tab.reload() }
+  expect places(tab) == all_pencilled and unranked(tab) == ["D 1st–4th"]
+  expect copy_text(tab)
+    == "1. A (may fall to 2nd)\n2. B (may fall to 3rd)\n3. C (may fall to 4th)\n\nUnranked\n- D (1st–4th)"
+  expect download_rows(tab)
+    == ["1|A|may fall|1|2", "2|B|may fall|2|3", "3|C|may fall|3|4", "|D|unranked|1|4"]
+}
+
+test "a new idea that wins opens a place, and Undo and Redo bring the pencil back" {
+  tab = add_to_settled_list()
+  pick(tab, "D")
+  expect places(tab) == ["1 A may fall to 2nd", "2 Still open", "3 B", "4 C"]
+  expect unranked(tab) == ["D 1st–2nd"]
+  tab.click("Undo")
+  expect places(tab) == all_pencilled and unranked(tab) == ["D 1st–4th"]
+  tab.click("Undo")
+  expect places(tab) == ["1 A", "2 B", "3 C"]
+  tab.click("Redo")
+  expect places(tab) == all_pencilled
+}
+
+test "the pencil outlasts a second addition" {
+  tab = add_to_settled_list()
+  add_idea(tab, "E")
+  expect places(tab) == ["1 A may fall to 3rd", "2 B may fall to 4th", "3 C may fall to 5th"]
+  expect unranked(tab) == ["D 1st–5th", "E 1st–5th"]
+}
+
+test "withdrawing the order of two pencilled ideas unranks them both" {
+  tab = add_to_settled_list()
+  change_answer(tab, "“B” comes before “C”", "Withdraw this answer")
+  expect places(tab) == ["1 A may fall to 2nd", "2 Still open", "3 Still open"]
+  tab.click("Unranked (3)")
+  expect unranked(tab) == ["D 1st–4th", "B 2nd–4th", "C 2nd–4th"]
 }
 
 test "half-typed ideas outlast Escape, and typing them answers nothing" {

@@ -1,5 +1,8 @@
-import test_tabs { css }
-import ../steps { asked, pick, places, start_with, unranked_titles }
+import test_tabs { css, open_tab }
+import ../steps {
+  answers_listed, asked, copy_text, download_rows, pick, places, start_with, unranked,
+  unranked_titles,
+}
 
 with test_tabs
 
@@ -19,6 +22,31 @@ test "places start open, are pencilled in, and are then settled" {
     and tab.attribute(css("progress"), "max") == "2"
   expect asked(tab).is_empty() and unranked_titles(tab) == ["A", "C"]
   expect tab.texts(css(".board dd")) == ["4 pairs", "1 pair"]
+}
+
+test "no idea has a place until it's in order with all the others" {
+  tab = start_with("A B C D", 3)
+  pick(tab, "A C")
+  expect places(tab) == ["1 Still open", "2 Still open", "3 Still open"]
+  expect unranked(tab) == ["A 1st–3rd", "C 1st–3rd", "B 2nd–4th", "D 2nd–4th"]
+  expect copy_text(tab) == "Unranked\n- A (1st–3rd)\n- C (1st–3rd)\n- B (2nd–4th)\n- D (2nd–4th)"
+  pick(tab, "C")
+  expect places(tab) == ["1 C", "2 Still open", "3 Still open"]
+  expect copy_text(tab) == "1. C\n\nUnranked\n- A (2nd–3rd)\n- D (2nd–4th)\n- B (3rd–4th)"
+  expect download_rows(tab)
+    == ["1|C|settled|1|1", "|A|unranked|2|3", "|D|unranked|2|4", "|B|unranked|3|4"]
+}
+
+test "a list that the first version saved opens with its ideas and answers" {
+  first = `{"first":0,"second":1,"is_tie":false,"is_inherited":false}`
+  second = `{"first":2,"second":3,"is_tie":false,"is_inherited":false}`
+  saved = `{"titles":["A","B","C","D"],"answers":[` + "{first},{second}" + `],"top":3}`
+  tab = open_tab("/")
+  tab.store(:local, "backlog", saved)
+  tab.reload()
+  expect answers_listed(tab) == ["C comes before D", "A comes before B"]
+  expect places(tab) == ["1 Still open", "2 Still open", "3 Still open"]
+  expect unranked(tab) == ["A 1st–3rd", "C 1st–3rd", "B 2nd–4th", "D 2nd–4th"]
 }
 
 test "a bar spans the places that its idea could take, and a tick ends the top" {
