@@ -1,8 +1,11 @@
-// Everything that the page keeps: the ideas, the answers, and how many top places matter.
+// Everything that the page keeps: the ideas, the answers, how many top places matter, and whose
+// places were certain when ideas were added.
 import json { Json }
 import ./answer { Answer }
+import ./certainty { Certainty, after_adding, after_removing }
 import ./order { Order }
 import ./removal { without_idea }
+import ./standing { is_known_against_all }
 
 // The order of every pair is tracked, so a whole book pasted by mistake would hang the page.
 pub const max_ideas = 300
@@ -13,8 +16,10 @@ pub type Backlog {
   pub readonly titles: List<Text>,
   pub readonly order: Order,
   pub readonly top: Top,
+  pub readonly certainties: List<Certainty> = [],
 }
   claim @titles.size == @order.size and @titles.size <= max_ideas
+  claim every it in @certainties { it.among <= @titles.size }
 
 pub fn Backlog.new() -> Backlog { Backlog { titles: [], order: Order(0), top: 5 } }
 
@@ -41,6 +46,17 @@ pub fn Backlog.add_ideas(edit self, titles: [Text]) {
   // Adding ideas loses no idea and no answer.
   claim @titles == old @titles + titles and @order.answers == (old @order).answers
 
+  // It remembers just the places that are certain now, and what it already had about other ideas.
+  claim every it: Certainty {
+    @certainties.has(it)
+      == if it.idea < old @order.size and is_known_against_all(old @order, it.idea) {
+        it.among == old @order.size
+      } else {
+        (old @certainties).has(it)
+      }
+  }
+
+  @certainties = after_adding(@certainties, @order)
   @titles.extend(titles)
   @order = Order.from_answers(@titles.size, @order.answers) else panic("new ideas made a circle")
 }
@@ -50,21 +66,32 @@ pub fn Backlog.remove_idea(edit self, idea: Size) {
 
   _ = @titles.remove(idea)
   @order = without_idea(@order, idea)
+  @certainties = after_removing(@certainties, idea)
 }
 
 // What's saved, and what Undo keeps. All that follows from the answers is worked out again.
-pub data Snapshot is Json { titles: List<Text>, answers: List<Answer>, top: Top }
+pub data Snapshot is Json {
+  titles: List<Text>,
+  answers: List<Answer>,
+  top: Top,
+  certainties: List<Certainty> = [],
+}
 
 pub fn Backlog.snapshot(self) -> Snapshot {
-  Snapshot { titles: @titles, answers: @order.answers, top: @top }
+  Snapshot { titles: @titles, answers: @order.answers, top: @top, certainties: @certainties }
 }
 
 // Returns none for a snapshot that no backlog could have made, such as one with a circle.
 pub fn Snapshot.restore(self) -> Backlog? {
   claim if result is some(backlog) { backlog.snapshot() == self }
 
-  if @titles.size > max_ideas { return none }
-  Backlog { titles: @titles, order: try Order.from_answers(@titles.size, @answers), top: @top }
+  if @titles.size > max_ideas or @certainties.any(it => it.among > @titles.size) { return none }
+  Backlog {
+    titles: @titles,
+    order: try Order.from_answers(@titles.size, @answers),
+    top: @top,
+    certainties: @certainties,
+  }
 }
 
 pub Backlog is StandIn {

@@ -15,3 +15,28 @@ test "saved answers that have a circle or name a missing idea are refused" {
   saved = json.encode(Snapshot { titles: ["Search", "Export"], answers, top: 1 })
   expect json.try_decode<Backlog>(saved) is none
 }
+
+test "a certain place is remembered at an addition, follows a removal, and is saved" {
+  var backlog = Backlog()
+  backlog.add_ideas(["Search", "Export", "Themes"])
+  backlog.set_order(order_of(3, [beats(1, 0), beats(1, 2)]))
+  expect backlog.certainties.is_empty()
+  backlog.add_ideas(["Sharing", "Tags"])
+  backlog.remove_idea(3)
+  expect backlog.certainties == [Certainty { idea: 1, among: 3 }]
+  backlog.remove_idea(0)
+  expect backlog.certainties == [Certainty { idea: 0, among: 2 }]
+  expect json.try_decode<Backlog>(json.encode(backlog)) == backlog
+  backlog.remove_idea(0)
+  expect backlog.certainties.is_empty()
+}
+
+test "a saved certainty is refused if it names a missing idea" {
+  (certainty, is_sound) = each(
+    (`{"idea":1,"among":2}`, true),
+    (`{"idea":2,"among":2}`, false),
+    (`{"idea":1,"among":3}`, false),
+  )
+  saved = `{"titles":["A","B"],"answers":[],"top":1,"certainties":[` + certainty + `]}`
+  expect (json.try_decode<Backlog>(saved) is not none) == is_sound
+}
