@@ -29,7 +29,7 @@ pub var opened: Size? = none
 pub live titles = @saved.value.titles
 pub live known = @saved.value.order
 pub live top = @saved.value.top
-pub live lists = rank(@known, @top)
+pub live lists = rank(@known, @top, @saved.value.certainties)
 pub live board = lay_out(@lists.ranked, @top_places)
 pub live pair = next_question(@known, @top)
 pub live figures = measure(@known, @top)

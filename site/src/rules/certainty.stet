@@ -7,6 +7,10 @@ import ./standing { standings }
 // the backlog, so all the others have been added since.
 pub data Certainty is Json { idea: Size, among: Size } where idea < among
 
+pub fn Certainty.still_holds(self, order: Order) -> Bool {
+  order.ideas().all(other => other >= @among or order.knows(@idea, other))
+}
+
 // What to remember as ideas are added to this order. Each idea keeps only its latest certainty.
 pub fn after_adding(earlier: [Certainty], order: Order) -> List<Certainty> {
   fresh = standings(order)

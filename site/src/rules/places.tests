@@ -3,7 +3,7 @@ import ./ranking { rank }
 
 test "every ranked idea is laid out once, in its own place" (attempts: List<Attempt>) {
   top = each(1, 3, few)
-  ranked = rank(order_from(attempts), top).ranked
+  ranked = rank(order_from(attempts), top, []).ranked
   laid_out =
     lay_out(ranked, top).flat_map(it => it.ideas.map(idea => (idea, it.number, it.is_settled())))
   expect laid_out == ranked.map(it => (it.idea, it.best, it.is_settled()))
