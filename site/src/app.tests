@@ -1,6 +1,6 @@
 // Whole sessions. Each view's own tests are beside it.
 import test_tabs { css }
-import ./steps { asked, change_answer, places, start_saved, start_with, unranked_titles }
+import ./steps { add_idea, asked, change_answer, places, start_saved, start_with, unranked_titles }
 
 with test_tabs
 
@@ -27,7 +27,8 @@ test "sixty ideas are ranked, and each shows exactly once all the way" {
 
 test "a long title fits a phone's screen" {
   long = "Supercalifragilistic".repeat(6)
-  tab = start_saved("{long} B C {long}2", "{long}>B {long}>C C>B", 2)
+  tab = start_saved("{long} B C", "{long}>B {long}>C C>B", 2)
+  add_idea(tab, "{long}2")
   tab.resize(360, 740)
   expect not tab.overflows_horizontally(css("html"))
   change_answer(tab, "“{long}” comes before “B”", "Put “B” first")

@@ -8,6 +8,8 @@ import ./standing { standings }
 pub data Certainty is Json { idea: Size, among: Size } where idea < among
 
 pub fn Certainty.still_holds(self, order: Order) -> Bool {
+  claim result == every other in 0..order.size { other >= @among or order.knows(@idea, other) }
+
   order.ideas().all(other => other >= @among or order.knows(@idea, other))
 }
 

@@ -2,7 +2,7 @@
 import ./answer { is_possible }
 import ./certainty { Certainty }
 import ./order { Order }
-import ./standing { Standing, are_standings, is_known_against_all, standings }
+import ./standing { Standing, is_known_against_all, standings }
 
 // Each list is in order of the best place that its ideas could take. That's the place that a ranked
 // idea is shown in, in pencil until it's settled.
@@ -53,38 +53,26 @@ pub fn rank(order: Order, top: Int, certainties: [Certainty]) -> Ranking {
     }
   }
 
-  var ranking = split(order, standings(order), top)
-  ranking.ranked.sort_by(it => it.best)
-  ranking.unranked.sort_by(it => (it.best, it.worst))
-  ranking
-}
-
-// Older ideas are tried first, so the order holds still while a new one is being slotted in.
-fn split(order: Order, all: [Standing], top: Int) -> Ranking {
-  proved require are_standings(all, order)
-  claim is_permutation(result.ranked + result.unranked, all)
-  claim are_in_order(result.ranked, order)
-  claim every left in result.unranked { not is_known_against_all(order, left.idea) }
-
+  all = standings(order)
   var ranked = List<Standing>(), unranked = List<Standing>()
-  for at, candidate in all {
+  for at, it in all {
     invariant is_permutation(ranked + unranked, all[..at])
 
-    fits = ranked.all(other => order.knows(candidate.idea, other.idea))
-    if fits and deserves_place(candidate, order.size, top) {
-      ranked.push(candidate)
+    if it.is_settled() or may_be_pencilled(it, order, top, certainties) {
+      ranked.push(it)
     } else {
-      unranked.push(candidate)
+      unranked.push(it)
     }
   }
 
-  Ranking { ranked, unranked }
-}
-
-spec fn are_in_order(ranked: [Standing], order: Order) -> Bool {
-  every a in ranked {
-    every b in ranked { order.knows(a.idea, b.idea) }
+  // Of any two ranked ideas, the older was already there when the newer one's place was certain.
+  prove every it in ranked {
+    every older in 0..=it.idea { order.knows(it.idea, older) }
   }
+
+  ranked.sort_by(it => it.best)
+  unranked.sort_by(it => (it.best, it.worst))
+  Ranking { ranked, unranked }
 }
 
 // So that adding ideas doesn't blank the order, a top place that was certain is kept for as long as
@@ -93,10 +81,4 @@ fn may_be_pencilled(it: Standing, order: Order, top: Int, certainties: [Certaint
   it.best <= top
     and certainties.any(was => was.idea == it.idea and was.still_holds(order))
     and order.answers.any(answer => answer.mentions(it.idea))
-}
-
-// Only the top places are pencilled in, and never with an idea that nothing is known about.
-fn deserves_place(candidate: Standing, size: Int, top: Int) -> Bool {
-  is_compared = candidate.best > 1 or candidate.worst < size
-  candidate.is_settled() or (is_compared and candidate.best <= top)
 }

@@ -19,10 +19,10 @@ test "an empty backlog has no ranking, and a lone idea comes first" {
   expect rows(rank(Order(1), 5, []).ranked) == [(0, 1, 1)]
 }
 
-test "of two ideas in no order, only one is pencilled in" {
+test "nothing is ranked while one idea is in no order with any other" {
   ranking = rank(order_of(4, [beats(2, 0), beats(2, 1)]), 3, [])
-  expect rows(ranking.ranked) == [(2, 1, 2), (0, 2, 4)]
-  expect rows(ranking.unranked) == [(3, 1, 4), (1, 2, 4)]
+  expect ranking.ranked.is_empty()
+  expect rows(ranking.unranked) == [(2, 1, 2), (3, 1, 4), (0, 2, 4), (1, 2, 4)]
 }
 
 test "equal ideas share a place, and the next place is skipped" {
@@ -37,7 +37,8 @@ test "below the top, an idea is ranked only if its place is certain" {
 }
 
 test "the order holds still while a new idea is slotted in" {
-  ranking = rank(order_of(4, [beats(0, 1), beats(1, 2), beats(3, 1)]), 4, [])
+  certainties = List.filled_by(3, idea => Certainty { idea, among: 3 })
+  ranking = rank(order_of(4, [beats(0, 1), beats(1, 2), beats(3, 1)]), 4, certainties)
   expect rows(ranking.ranked) == [(0, 1, 2), (1, 3, 3), (2, 4, 4)]
   expect rows(ranking.unranked) == [(3, 1, 2)]
 }

@@ -7,7 +7,7 @@ test "answers are listed newest first, and can be searched" {
   tab = start_with("Search Export Themes Tags", 4)
   pick(tab, "Export")
   tab.click("They're equal")
-  expect tab.texts(css("[role=tab]")) == ["Unranked (2)", "Answers (2)"]
+  expect tab.texts(css("[role=tab]")) == ["Unranked (4)", "Answers (2)"]
   expect answers_listed(tab) == ["Themes is equal to Tags", "Export comes before Search"]
   open_answers(tab)
   tab.type(css("input[type=search]"), "tags")

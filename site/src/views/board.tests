@@ -6,16 +6,16 @@ import ../steps {
 
 with test_tabs
 
-test "places start open, are pencilled in, and are then settled" {
+test "places stay open until they're settled" {
   tab = start_with("A B C D", 2)
   expect places(tab) == ["1 Still open", "2 Still open"] and tab.is_visible("0 of 2 settled")
   pick(tab, "B")
-  expect places(tab) == ["1 B may fall to 3rd", "2 A may fall to 4th"]
-    and unranked_titles(tab) == ["C", "D"]
+  expect places(tab) == ["1 Still open", "2 Still open"]
+    and unranked_titles(tab) == ["B", "C", "D", "A"]
   pick(tab, "D D")
-  expect places(tab) == ["1 D", "2 B may fall to 3rd"] and tab.is_visible("1 of 2 settled")
-  expect tab.texts(css(".running .title")) == ["C"] and tab.texts(css(".out .title")) == ["A"]
-  expect tab.texts(css(".range")) == ["2nd–4th", "3rd–4th"]
+  expect places(tab) == ["1 D", "2 Still open"] and tab.is_visible("1 of 2 settled")
+  expect tab.texts(css(".running .title")) == ["B", "C"] and tab.texts(css(".out .title")) == ["A"]
+  expect tab.texts(css(".range")) == ["2nd–3rd", "2nd–4th", "3rd–4th"]
   pick(tab, "B")
   expect places(tab) == ["1 D", "2 B"] and tab.is_visible("2 of 2 settled")
   expect tab.attribute(css("progress"), "value") == "2"

@@ -1,6 +1,5 @@
-import csv
 import test_tabs { css }
-import ../steps { asked, pick, start_saved, start_with }
+import ../steps { asked, copy_text, download_rows, pick, start_saved, start_with }
 
 with test_tabs
 
@@ -23,13 +22,8 @@ test "a tie for first names both" {
 
 test "a ranking that's taken out halfway says what isn't certain" {
   tab = start_saved("A B,b C", "C>A C>B,b", 3)
-  tab.click("More")
-  tab.click("Copy as text")
-  expect tab.copied() == "1. C\n2. A (may fall to 3rd)\n\nUnranked\n- B,b (2nd–3rd)"
-  tab.click("More")
-  tab.click("Download as CSV")
-  rows = csv.rows(tab.downloads()[0].text(), ',').map(row => row.join("|"))
-  expect rows[1..] == ["1|C|settled|1|1", "2|A|may fall|2|3", "|B,b|unranked|2|3"]
+  expect copy_text(tab) == "1. C\n\nUnranked\n- A (2nd–3rd)\n- B,b (2nd–3rd)"
+  expect download_rows(tab) == ["1|C|settled|1|1", "|A|unranked|2|3", "|B,b|unranked|2|3"]
 }
 
 test "starting a new list asks first" {
