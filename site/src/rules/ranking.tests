@@ -43,6 +43,12 @@ test "the order holds still while a new idea is slotted in" {
   expect rows(ranking.unranked) == [(3, 1, 2)]
 }
 
+test "a lone idea isn't pencilled in until an answer mentions it" {
+  certainties = [Certainty { idea: 0, among: 1 }]
+  expect rank(Order(3), 3, certainties).ranked.is_empty()
+  expect rows(rank(order_of(3, [beats(0, 1)]), 3, certainties).ranked) == [(0, 1, 2)]
+}
+
 test "each idea is listed once, and unranked if no answer mentions it" (attempts: List<Attempt>) {
   order = order_from(attempts)
   ranking = rank(order, each(1, 3, few), [])

@@ -71,6 +71,35 @@ test "withdrawing the order of two pencilled ideas unranks them both" {
   expect unranked(tab) == ["D 1st–4th", "B 2nd–4th", "C 2nd–4th"]
 }
 
+test "ideas count as added since the latest addition at which a place was certain" {
+  tab = add_to_settled_list()
+  pick(tab, "B C")
+  add_idea(tab, "E")
+  change_answer(tab, "“C” comes before “D”", "Withdraw this answer")
+  expect places(tab) == ["1 A may fall to 2nd", "2 B may fall to 3rd", "3 Still open"]
+}
+
+test "withdrawing an answer about the new idea brings the pencil back" {
+  tab = add_to_settled_list()
+  pick(tab, "D")
+  change_answer(tab, "“D” comes before “B”", "Withdraw this answer")
+  expect places(tab) == all_pencilled
+}
+
+test "pencilled places follow a revision" {
+  tab = add_to_settled_list()
+  change_answer(tab, "“B” comes before “C”", "Make them equal")
+  expect places(tab) == ["1 A may fall to 2nd", "2 B C tied, and may fall to 3rd"]
+}
+
+test "only a place that could be in the top is pencilled in" {
+  tab = start_saved("A B C", "A>B B>C", 2)
+  add_idea(tab, "D")
+  expect places(tab) == all_pencilled[..2] and unranked(tab) == ["D 1st–4th", "C 3rd–4th"]
+  tab.click("One more place")
+  expect places(tab) == all_pencilled
+}
+
 test "half-typed ideas outlast Escape, and typing them answers nothing" {
   tab = start_with("A B", 2)
   tab.click("Add ideas")
