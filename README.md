@@ -10,7 +10,11 @@ It's one web page with no server, written in Stet. Stet's pages are experimental
 2. Pick left, right or equal, by pointer or with the keys ←, → and =.
 3. Copy the ranking, or download it as CSV.
 
-You can add ideas at any time, and they're slotted into the order. You can change or withdraw any answer under **Answers**. Open an idea to see which answers put it where it is, and to overrule, rename or remove it. If a change makes a circle, the page draws the circle and asks which link to drop.
+An idea is ranked when its place is certain: your answers put it before, after or equal to every other idea. Until then it's unranked, with the range of places that it could take, and a top place that nobody holds is "Still open". The copied text and the CSV say the same as the page.
+
+You can add ideas at any time, and they're slotted into the order. So that this doesn't blank the order, an idea whose place was certain then stays **pencilled in**, with a dashed outline and how far it may fall. That lasts while it could still make the top, and the only ideas that it's in no order with are ones added since. It outlasts a reload, and Undo and Redo bring it back. An idea that no answer mentions is always unranked, unless it's the only one.
+
+You can change or withdraw any answer under **Answers**. Open an idea to see which answers put it where it is, and to overrule, rename or remove it. If a change makes a circle, the page draws the circle and asks which link to drop.
 
 The list is saved in the browser, and shared by its tabs. Undo goes back as far as the last reload or change in another tab, up to 300 steps.
 
@@ -29,6 +33,8 @@ The claims are in site/src/rules/, and hold for every list and any answers.
 
 **Ideas that haven't been put in order are unranked, and each idea appears exactly once.** It's proved that the ranked and unranked lists together hold each idea once, that the answers put the ranked ones in just the order that they're listed in, and that an idea whose place is certain is never unranked. (ranking.stet)
 
+**No idea is given a place unless that place is certain, or only ideas added since it was certain could change it.** It's proved that adding ideas records just the places that are certain then. It's also proved that however the ranking is finished, the same ideas come before a ranked one, apart from any added since its record was made. That later changes keep those records right is only tested. (backlog.stet, certainty.stet, ranking.stet)
+
 It's also proved that adding ideas loses no answer, and that each step of a revision removes only the answer that it replaces or the link that's dropped. That relies on `Answer.is_about` to match an answer to its pair, which is only tested.
 
 ### What's only tested
@@ -36,6 +42,8 @@ It's also proved that adding ideas loses no answer, and that each step of a revi
 - All that the page draws, copies, downloads and saves, and that each control calls the right rule.
 - That the circle which is shown is a real one, and the chain of answers that explains an order.
 - How few questions are asked, and that none is about an idea that can't reach the top.
+- That a pencilled idea stays for as long as it should, and goes once it can't make the top.
+- That a list saved by the first version still opens. It starts with nothing pencilled in.
 - That an idea which no answer mentions is unranked, unless it's the only one.
 - That removing an idea keeps the order of the others.
 - Reading a pasted list, and the counts of pairs and places.
@@ -43,7 +51,9 @@ It's also proved that adding ideas loses no answer, and that each step of a revi
 
 ## Where the brief was silent
 
-- **Places are pencilled in before they're certain.** Such an idea has a dashed outline, and says how far it may fall. Of two that are in no order, the older is pencilled in, so the list holds still while a new idea finds its place. A new idea that has beaten a ranked one pushes it down at once, though it may itself be unranked for a few more questions.
+- **A pencilled idea has the best place that it could take.** A new idea that has beaten it pushes it down at once, though that one may itself be unranked for a few more questions. A revised answer can move it too.
+- **"Added since" counts from the latest addition at which the idea's place was certain.** If you settle A, B and C, add and settle D, add E, and then withdraw the order of C and D, both are unranked.
+- **The pencil comes back whenever its conditions hold again,** such as when you withdraw an answer about the new idea, answer a withdrawn pair again, or ask for more places.
 - **Below the top,** an idea is ranked only while its place is certain.
 - **Equal ideas share a place,** as in 1, 2, 2, 4, and a tie for the last top place keeps them all. What's equal to equal is equal, so a tie can be part of a circle.
 - **A revision is all or nothing.** If it makes several circles, they're shown in turn. Dropping the new answer, or giving up, brings back the old answer and any links dropped on the way.
