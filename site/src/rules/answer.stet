@@ -10,21 +10,44 @@ pub data Answer is Json {
   is_inherited: Bool = false,
 }
 
-pub fn Answer.reversed(self) -> Answer { Answer { ..self, first: @second, second: @first } }
+// Other claims call these methods just as the code does, so a slip in one would change both sides.
+// That's why each has a claim of its own, which calls none of the others.
 
-pub fn Answer.mentions(self, idea: Int) -> Bool { @first == idea or @second == idea }
+pub fn Answer.reversed(self) -> Answer {
+  claim result.first == @second and result.second == @first
+  claim result.is_tie == @is_tie and result.is_inherited == @is_inherited
+
+  Answer { ..self, first: @second, second: @first }
+}
+
+pub fn Answer.mentions(self, idea: Int) -> Bool {
+  claim result == any end in [@first, @second] { end == idea }
+
+  @first == idea or @second == idea
+}
 
 pub fn Answer.is_about(self, a: Int, b: Int) -> Bool {
+  claim result == (min(@first, @second) == min(a, b) and max(@first, @second) == max(a, b))
+
   (@first == a and @second == b) or (@first == b and @second == a)
 }
 
 // Whether it's about two different ideas in a backlog of this size.
 pub fn Answer.is_within(self, size: Int) -> Bool {
+  claim result == (min(@first, @second) < max(@first, @second) < size)
+
   @first < size and @second < size and @first != @second
 }
 
 // Whether this answer by itself puts `high` ahead of `low` or level with it.
 pub fn Answer.leads(self, high: Int, low: Int) -> Bool {
+  claim result
+    == if @is_tie {
+      min(@first, @second) == min(high, low) and max(@first, @second) == max(high, low)
+    } else {
+      @first == high and @second == low
+    }
+
   (@first == high and @second == low) or (@is_tie and @first == low and @second == high)
 }
 

@@ -78,9 +78,18 @@ pub fn Order.leads(self, a: Int, b: Int) -> Bool {
   0 <= a < @size and 0 <= b < @size and @grid[a][b]
 }
 
-pub fn Order.is_before(self, a: Int, b: Int) -> Bool { @leads(a, b) and not @leads(b, a) }
+pub fn Order.is_before(self, a: Int, b: Int) -> Bool {
+  claim result == (Int(@leads(a, b)) > Int(@leads(b, a)))
 
-pub fn Order.knows(self, a: Int, b: Int) -> Bool { @leads(a, b) or @leads(b, a) }
+  @leads(a, b) and not @leads(b, a)
+}
+
+pub fn Order.knows(self, a: Int, b: Int) -> Bool {
+  // One comes before the other, or they're equal.
+  claim result == (@is_before(a, b) or @is_before(b, a) or (@leads(a, b) and @leads(b, a)))
+
+  @leads(a, b) or @leads(b, a)
+}
 
 // Whether adding this answer would close a circle.
 pub fn Order.contradicts(self, answer: Answer) -> Bool {

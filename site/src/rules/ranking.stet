@@ -35,10 +35,10 @@ pub fn rank(order: Order, top: Int, certainties: [Certainty]) -> Ranking {
 
   // Any other idea is ranked just when it may be pencilled in.
   claim every it in result.ranked {
-    is_known_against_all(order, it.idea) or may_be_pencilled(it, order, top, certainties)
+    is_known_against_all(order, it.idea) or deserves_pencil(it, order, top, certainties)
   }
 
-  claim every left in result.unranked { not may_be_pencilled(left, order, top, certainties) }
+  claim every left in result.unranked { not deserves_pencil(left, order, top, certainties) }
 
   // Only an idea that was added since a place was certain can change it. Every other idea is on the
   // same side of a ranked one, however the ranking is finished.
@@ -73,6 +73,25 @@ pub fn rank(order: Order, top: Int, certainties: [Certainty]) -> Ranking {
   ranked.sort_by(it => it.best)
   unranked.sort_by(it => (it.best, it.worst))
   Ranking { ranked, unranked }
+}
+
+// The rule for the pencil, as README.md gives it. Keep it apart from `may_be_pencilled` and that
+// function's helpers, so that one slip can't change both.
+pub spec fn deserves_pencil(
+  it: Standing,
+  order: Order,
+  top: Int,
+  certainties: [Certainty],
+) -> Bool {
+  could_make_top = it.best <= top
+  has_come_up = any answer in order.answers { answer.first == it.idea or answer.second == it.idea }
+  only_newer_are_open = any was in certainties {
+    was.idea == it.idea and every other in 0..order.size {
+      order.leads(it.idea, other) or order.leads(other, it.idea) or other >= was.among
+    }
+  }
+
+  could_make_top and has_come_up and only_newer_are_open
 }
 
 // So that adding ideas doesn't blank the order, a top place that was certain is kept for as long as

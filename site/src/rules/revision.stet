@@ -11,12 +11,21 @@ pub type Revision {
 }
   claim @wanted.is_within(@others.size)
 
+// Whether every answer that names an idea outside `pair` is still there. It calls none of the code.
+spec fn loses_only(before: [Answer], after: [Answer], pair: Answer) -> Bool {
+  ends = [pair.first, pair.second]
+  every it in before {
+    after.has(it) or (ends.has(it.first) and ends.has(it.second))
+  }
+}
+
 // The new answer takes the place of any earlier one about the same pair.
 pub fn Revision.new(order: Order, wanted: Answer) -> Revision {
   require wanted.is_within(order.size)
   claim result.wanted == wanted and result.others.size == order.size
   claim result.others.answers
     == order.answers.filter(it => not it.is_about(wanted.first, wanted.second))
+  claim loses_only(order.answers, result.others.answers, wanted)
 
   Revision { wanted, others: order.without(wanted.first, wanted.second) }
 }
@@ -25,6 +34,7 @@ pub fn Revision.drop_link(edit self, link: Answer) {
   claim @wanted == old @wanted and @others.size == old @others.size
   claim @others.answers
     == (old @others).answers.filter(it => not it.is_about(link.first, link.second))
+  claim loses_only((old @others).answers, @others.answers, link)
 
   @others = @others.without(link.first, link.second)
   @dropped_count += 1
