@@ -23,12 +23,26 @@ pub type Backlog {
 
 pub fn Backlog.new() -> Backlog { Backlog { titles: [], order: Order(0), top: 5 } }
 
-pub fn Backlog.set_top(edit self, top: Top) { @top = top }
+pub fn Backlog.set_top(edit self, top: Top) {
+  claim identical(self, Backlog { ..old self, top })
 
-pub fn Backlog.rename(edit self, idea: Size, title: Str) { @titles[idea] = title }
+  @top = top
+}
+
+pub fn Backlog.rename(edit self, idea: Size, title: Str) {
+  require idea < @titles.size
+  claim every at, it in @titles {
+    it == if at == idea { title } else { (old @titles)[at] }
+  }
+
+  claim identical(self, Backlog { ..old self, titles: @titles })
+
+  @titles[idea] = title
+}
 
 pub fn Backlog.set_order(edit self, take order: Order) {
   require order.size == @titles.size
+  claim identical(self, Backlog { ..old self, order: old order })
 
   @order = order
 }
@@ -36,6 +50,7 @@ pub fn Backlog.set_order(edit self, take order: Order) {
 pub fn Backlog.add_answer(edit self, given: Answer) {
   require given.is_within(@order.size) and not @order.knows(given.first, given.second)
   claim @order.answers == (old @order).answers + [given]
+  claim identical(self, Backlog { ..old self, order: @order })
 
   @order.add(given)
 }
@@ -45,6 +60,7 @@ pub fn Backlog.add_ideas(edit self, titles: [Text]) {
 
   // Adding ideas loses no idea and no answer.
   claim @titles == old @titles + titles and @order.answers == (old @order).answers
+  claim @top == old @top
 
   // It remembers just the places that are certain now, and what it already had about other ideas.
   claim every it: Certainty {
@@ -78,6 +94,9 @@ pub data Snapshot is Json {
 }
 
 pub fn Backlog.snapshot(self) -> Snapshot {
+  claim result.titles == @titles and result.answers == @order.answers
+  claim result.top == @top and result.certainties == @certainties
+
   Snapshot { titles: @titles, answers: @order.answers, top: @top, certainties: @certainties }
 }
 
