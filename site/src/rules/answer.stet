@@ -66,6 +66,15 @@ pub spec fn is_possible(places: [Int], size: Int, answers: [Answer]) -> Bool {
   places.size == size and every answer in answers { obeys(places, answer) }
 }
 
+// Whether no answer leads from an idea that's marked to one that isn't. Then no chain does either.
+pub spec fn is_closed(marked: [Bool], answers: [Answer]) -> Bool {
+  every answer in answers {
+    answer.is_within(marked.size)
+      and (if marked[answer.first] { marked[answer.second] })
+      and (if answer.is_tie and marked[answer.second] { marked[answer.first] })
+  }
+}
+
 // Whether some answer puts each of these ideas ahead of the next one or level with it.
 pub spec fn is_chain(ideas: [Size], answers: [Answer]) -> Bool {
   every i in 1..ideas.size {

@@ -40,3 +40,16 @@ test "a saved certainty is refused if it names a missing idea" {
   saved = `{"titles":["A","B"],"answers":[],"top":1,"certainties":[` + certainty + `]}`
   expect (json.try_decode<Backlog>(saved) is not none) == is_sound
 }
+
+test "a list that was saved with ties, bridges and certainties opens with them all" {
+  tie = `{"first":2,"second":0,"is_tie":true,"is_inherited":false}`
+  bridge = `{"first":0,"second":1,"is_tie":false,"is_inherited":true}`
+  saved = `{"titles":["A","B","C","D"],"answers":[`
+    + "{tie},{bridge}"
+    + `],"top":2,"certainties":[{"idea":2,"among":3}]}`
+  backlog = json.decode<Backlog>(saved)
+  expect backlog.titles == ["A", "B", "C", "D"] and backlog.top == 2
+  expect backlog.order.answers == [ties(2, 0), Answer { first: 0, second: 1, is_inherited: true }]
+  expect backlog.certainties == [Certainty { idea: 2, among: 3 }]
+  expect json.encode(backlog) == saved
+}

@@ -1,5 +1,5 @@
 // The answers in force, and everything that follows from them.
-import ./answer { Answer, is_chain, is_possible, obeys }
+import ./answer { Answer, is_chain, is_closed, is_possible, obeys }
 
 // `grid[a][b]` says that idea a is known to be ahead of idea b or level with it.
 type Grid = List<List<Bool>>
@@ -17,6 +17,10 @@ pub type Order { pub readonly size: Size, pub readonly answers: List<Answer>, gr
   // What's known is true of every ranking that agrees with the answers.
   claim every places: List<Int> {
     if is_possible(places, @size, @answers) { is_true_of(@grid, places) }
+  }
+  // Nothing is known unless a chain of answers leads to it.
+  claim every marked: List<Bool> {
+    if marked.size == @size and is_closed(marked, @answers) { stays_within(@grid, marked) }
   }
 
 spec fn is_square(grid: [List<Bool>], size: Int) -> Bool {
@@ -39,6 +43,14 @@ spec fn is_true_of(grid: [List<Bool>], places: [Int]) -> Bool {
       if grid[a][b] {
         places[a] < places[b] or (places[a] == places[b] and grid[b][a])
       }
+    }
+  }
+}
+
+spec fn stays_within(grid: [List<Bool>], marked: [Bool]) -> Bool {
+  is_square(grid, marked.size) and every a in 0..marked.size {
+    every b in 0..marked.size {
+      if grid[a][b] and marked[a] { marked[b] }
     }
   }
 }
@@ -137,6 +149,25 @@ pub proof fn follows_chains(order: Order, ideas: [Size]) {
   claim order.leads(ideas[0], ideas[ideas.size - 1])
 
   if ideas.size > 2 { follows_chains(order, ideas[..ideas.size - 1]) }
+}
+
+// The converse: where no chain of answers leads out of the marked ideas, nothing that's known does.
+pub proof fn needs_a_chain(order: Order, marked: List<Bool>) {
+  require marked.size == order.size and is_closed(marked, order.answers)
+  claim every a in 0..order.size {
+    every b in 0..order.size {
+      if order.leads(a, b) and marked[a] { marked[b] }
+    }
+  }
+}
+
+// An idea that no answer mentions is in no order with any other.
+pub proof fn needs_a_mention(order: Order, idea: Size) {
+  require every answer in order.answers { answer.first != idea and answer.second != idea }
+  claim every other in 0..order.size { other == idea or not order.knows(idea, other) }
+
+  needs_a_chain(order, List.filled_by(order.size, it => it == idea))
+  needs_a_chain(order, List.filled_by(order.size, it => it != idea))
 }
 
 // An answer is never taken for a circle if some ranking agrees with it and with all the others.

@@ -1,7 +1,7 @@
 // Splits the ideas into those that have been put in order and those that haven't.
 import ./answer { is_possible }
 import ./certainty { Certainty }
-import ./order { Order }
+import ./order { Order, needs_a_mention }
 import ./standing { Standing, is_known_against_all, standings }
 
 // Each list is in order of the best place that its ideas could take. That's the place that a ranked
@@ -39,6 +39,16 @@ pub fn rank(order: Order, top: Int, certainties: [Certainty]) -> Ranking {
   }
 
   claim every left in result.unranked { not deserves_pencil(left, order, top, certainties) }
+
+  // An idea that no answer mentions is unranked, unless it's the only one.
+  claim every it in result.ranked {
+    if every answer in order.answers { answer.first != it.idea and answer.second != it.idea } {
+      order.size == 1
+    }
+  } by {
+    needs_a_mention(order, it.idea)
+    prove order.knows(it.idea, 0) and order.knows(it.idea, order.size - 1)
+  }
 
   // Only an idea that was added since a place was certain can change it. Every other idea is on the
   // same side of a ranked one, however the ranking is finished.
