@@ -1,7 +1,7 @@
 // A change of mind that's under way. It works on a copy of the order, so giving up loses nothing,
 // even after some links have been dropped.
 import ./answer { Answer }
-import ./chain { shortest_chain }
+import ./chain { is_path, is_said, shortest_chain, ties_lead_back }
 import ./order { Order }
 
 pub type Revision {
@@ -10,6 +10,7 @@ pub type Revision {
   pub readonly dropped_count: Int = 0,
 }
   claim @wanted.is_within(@others.size)
+  claim every it in @others.answers { not it.is_about(@wanted.first, @wanted.second) }
 
 // Whether every answer that names an idea outside `pair` is still there. It calls none of the code.
 spec fn loses_only(before: [Answer], after: [Answer], pair: Answer) -> Bool {
@@ -36,6 +37,11 @@ pub fn Revision.drop_link(edit self, link: Answer) {
     == (old @others).answers.filter(it => not it.is_about(link.first, link.second))
   claim loses_only((old @others).answers, @others.answers, link)
 
+  // Each link that's dropped from a circle leaves fewer answers, so the circles run out.
+  claim if is_said(link, (old @others).answers) {
+    @others.answers.size < (old @others).answers.size
+  }
+
   @others = @others.without(link.first, link.second)
   @dropped_count += 1
 }
@@ -56,7 +62,21 @@ pub fn Revision.finish(self) -> Order? {
 // The shortest circle that the new answer closes, starting with that answer. Each link ends where
 // the next begins. It's empty if there's no circle.
 pub fn Revision.circle(self) -> List<Answer> {
+  // There's a circle to show just when the revision can't finish.
+  claim result.is_empty() == (@finish() is not none)
+
+  // Its links join up. The first is the new answer, and the others are answers still in force.
+  claim if not result.is_empty() {
+    is_said(result[0], [@wanted])
+      and is_path(result[1..], result[0].second, result[0].first, @others.answers)
+  }
+
+  // They can't all be true, as they could if they were all ties.
+  claim result.is_empty() or (result.size >= 3 and any link in result { not link.is_tie })
+
   if not @others.contradicts(@wanted) { return [] }
   start = if @others.leads(@wanted.second, @wanted.first) { @wanted } else { @wanted.reversed() }
-  [start] + shortest_chain(@others, start.second, start.first)
+  way_back = shortest_chain(@others, start.second, start.first)
+  proof ties_lead_back(@others, way_back, start.second, start.first)
+  [start] + way_back
 }
