@@ -1,6 +1,13 @@
 // Takes an idea out of an order, and keeps all that was known about the others.
 import ./answer { Answer }
-import ./order { Order }
+import ./order { Order, needs_a_chain }
+
+part proofs/removal
+
+// The position that an idea had before the removal.
+pub spec fn former(idea: Int, removed: Int) -> Int {
+  if idea < removed { idea } else { idea + 1 }
+}
 
 // If A came before the removed idea and that came before B, then A still comes before B. That's
 // kept as an answer of its own, so that the pair isn't asked.
@@ -8,25 +15,92 @@ pub fn without_idea(order: Order, removed: Size) -> Order {
   require removed < order.size
   claim result.size == order.size - 1
 
+  // The others keep just the order that they had. Nothing is forgotten, and nothing is made up.
+  claim every a in 0..result.size {
+    every b in 0..result.size {
+      result.leads(a, b) == order.leads(former(a, removed), former(b, removed))
+    }
+  }
+
+  // Their answers all stay in force, and any new one is marked as inherited.
+  claim every was in order.answers {
+    was.first == removed
+      or was.second == removed
+      or any now in result.answers { is_renumbered(now, was, removed) }
+  }
+
+  claim every now in result.answers {
+    now.is_inherited or any was in order.answers { is_renumbered(now, was, removed) }
+  }
+
   kept = order.answers.filter(it => not it.mentions(removed)).map(it => close_gap(it, removed))
   var smaller = Order.from_answers(order.size - 1, kept) else panic("fewer answers made a circle")
-  for bridge in bridges_over(order, removed) {
+  prove every it in order.answers { it.mentions(removed) or kept.has(close_gap(it, removed)) }
+  bridges = bridges_over(order, removed)
+  for at, bridge in bridges {
+    invariant smaller.size == order.size - 1
+    invariant every it in kept { smaller.answers.has(it) }
+    invariant every it in smaller.answers {
+      was_known(it, order, removed) and (it.is_inherited or kept.has(it))
+    }
+
+    invariant every it in bridges[..at] {
+      smaller.leads(moved(it.first, removed), moved(it.second, removed))
+    }
+
+    proof makes_nothing_up(order, smaller, removed)
     answer = close_gap(bridge, removed)
     if answer.is_within(smaller.size) and not smaller.knows(answer.first, answer.second) {
       smaller.add(answer)
     }
   }
 
+  proof makes_nothing_up(order, smaller, removed)
+  prove keeps_steps(order, smaller, removed)
+  prove every a in 0..smaller.size {
+    every b in 0..smaller.size {
+      if order.leads(former(a, removed), former(b, removed)) { smaller.leads(a, b) }
+    }
+  } by {
+    forgets_nothing(order, smaller, removed, a)
+  }
+
   smaller
+}
+
+spec fn is_renumbered(now: Answer, was: Answer, removed: Size) -> Bool {
+  former(now.first, removed) == was.first
+    and former(now.second, removed) == was.second
+    and now.is_tie == was.is_tie
+    and now.is_inherited == was.is_inherited
 }
 
 // Joins each idea that an answer put ahead of this one to each that an answer put behind it.
 fn bridges_over(order: Order, idea: Size) -> List<Answer> {
+  claim every it in result { is_bridge(it, order, idea) }
+  claim every a in 0..order.size {
+    every b in 0..order.size {
+      if is_step(order, a, idea) and is_step(order, idea, b) { joins(result, a, b) }
+    }
+  }
+
   ahead = order.ideas().filter(other => order.answers.any(it => it.leads(other, idea)))
   behind = order.ideas().filter(other => order.answers.any(it => it.leads(idea, other)))
   var bridges = List<Answer>()
-  for first in ahead {
-    for second in behind {
+  for row, first in ahead {
+    invariant every it in bridges { is_bridge(it, order, idea) }
+    invariant every a in ahead[..row] {
+      every b in behind { joins(bridges, a, b) }
+    }
+
+    for column, second in behind {
+      invariant every it in bridges { is_bridge(it, order, idea) }
+      invariant every a in ahead[..row] {
+        every b in behind { joins(bridges, a, b) }
+      }
+
+      invariant every b in behind[..column] { joins(bridges, first, b) }
+
       bridges.push(Answer { first, second, is_tie: order.leads(second, first), is_inherited: true })
     }
   }
