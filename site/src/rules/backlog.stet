@@ -2,9 +2,9 @@
 // places were certain when ideas were added.
 import json { Json }
 import ./answer { Answer }
-import ./certainty { Certainty, after_adding, after_removing }
+import ./certainty { Certainty, after_adding, after_removing, are_carried_over }
 import ./order { Order }
-import ./removal { without_idea }
+import ./removal { former, keeps_answers, keeps_order, without_idea }
 import ./standing { is_known_against_all }
 
 // The order of every pair is tracked, so a whole book pasted by mistake would hang the page.
@@ -79,6 +79,22 @@ pub fn Backlog.add_ideas(edit self, titles: [Text]) {
 
 pub fn Backlog.remove_idea(edit self, idea: Size) {
   require idea < @titles.size
+
+  // The other ideas keep their titles, their order, their answers and their certainties.
+  claim @titles.size == old @titles.size - 1 and @top == old @top
+  claim every at, title in @titles { title == (old @titles)[former(at, idea)] }
+  claim keeps_order(@order, old @order, idea)
+  claim keeps_answers(@order.answers, (old @order).answers, idea)
+  claim are_carried_over(@certainties, old @certainties, idea)
+
+  // If only newer ideas could change a pencilled place, that's still so.
+  claim every was in old @certainties {
+    if was.idea != idea and was.still_holds(old @order) {
+      any now in @certainties {
+        former(now.idea, idea) == was.idea and now.still_holds(@order)
+      }
+    }
+  }
 
   _ = @titles.remove(idea)
   @order = without_idea(@order, idea)

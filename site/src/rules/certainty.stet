@@ -1,6 +1,7 @@
 // Remembers whose places were certain when ideas were added, since only those may be pencilled in.
 import json { Json }
 import ./order { Order }
+import ./removal { former }
 import ./standing { standings }
 
 // Says that this idea's place was certain among the first `among` ideas. New ideas go at the end of
@@ -23,8 +24,28 @@ pub fn after_adding(earlier: [Certainty], order: Order) -> List<Certainty> {
 
 // The ideas after the removed one each move up a position.
 pub fn after_removing(earlier: [Certainty], removed: Size) -> List<Certainty> {
+  claim are_carried_over(result, earlier, removed)
+
   earlier.filter(it => it.idea != removed).map(it => Certainty {
     idea: it.idea - Int(it.idea > removed),
     among: it.among - Int(it.among > removed),
   })
+}
+
+// Whether the other ideas have just the certainties that they had before the removal.
+pub spec fn are_carried_over(later: [Certainty], earlier: [Certainty], removed: Size) -> Bool {
+  none_is_lost = every was in earlier {
+    was.idea == removed or any now in later { means_the_same(now, was, removed) }
+  }
+
+  none_is_lost and every now in later {
+    any was in earlier { means_the_same(now, was, removed) }
+  }
+}
+
+// Whether both are about the same idea, and count the same ideas as added since.
+spec fn means_the_same(now: Certainty, was: Certainty, removed: Size) -> Bool {
+  former(now.idea, removed) == was.idea and every other: Size {
+    (other >= now.among) == (former(other, removed) >= was.among)
+  }
 }

@@ -14,24 +14,8 @@ pub spec fn former(idea: Int, removed: Int) -> Int {
 pub fn without_idea(order: Order, removed: Size) -> Order {
   require removed < order.size
   claim result.size == order.size - 1
-
-  // The others keep just the order that they had. Nothing is forgotten, and nothing is made up.
-  claim every a in 0..result.size {
-    every b in 0..result.size {
-      result.leads(a, b) == order.leads(former(a, removed), former(b, removed))
-    }
-  }
-
-  // Their answers all stay in force, and any new one is marked as inherited.
-  claim every was in order.answers {
-    was.first == removed
-      or was.second == removed
-      or any now in result.answers { is_renumbered(now, was, removed) }
-  }
-
-  claim every now in result.answers {
-    now.is_inherited or any was in order.answers { is_renumbered(now, was, removed) }
-  }
+  claim keeps_order(result, order, removed)
+  claim keeps_answers(result.answers, order.answers, removed)
 
   kept = order.answers.filter(it => not it.mentions(removed)).map(it => close_gap(it, removed))
   var smaller = Order.from_answers(order.size - 1, kept) else panic("fewer answers made a circle")
@@ -66,6 +50,28 @@ pub fn without_idea(order: Order, removed: Size) -> Order {
   }
 
   smaller
+}
+
+// Whether the others have just the order that they had, with nothing forgotten or made up.
+pub spec fn keeps_order(later: Order, earlier: Order, removed: Size) -> Bool {
+  every a in 0..later.size {
+    every b in 0..later.size {
+      later.leads(a, b) == earlier.leads(former(a, removed), former(b, removed))
+    }
+  }
+}
+
+// Whether the answers about the others are all still in force, and any new one is marked inherited.
+pub spec fn keeps_answers(later: [Answer], earlier: [Answer], removed: Size) -> Bool {
+  none_is_lost = every was in earlier {
+    was.first == removed
+      or was.second == removed
+      or any now in later { is_renumbered(now, was, removed) }
+  }
+
+  none_is_lost and every now in later {
+    now.is_inherited or any was in earlier { is_renumbered(now, was, removed) }
+  }
 }
 
 spec fn is_renumbered(now: Answer, was: Answer, removed: Size) -> Bool {

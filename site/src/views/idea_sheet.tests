@@ -1,5 +1,5 @@
 import test_tabs { BrowserTab, css, open_tab }
-import ../steps { answers_listed, asked, places, start_saved }
+import ../steps { add_idea, answers_listed, asked, places, start_saved }
 
 with test_tabs
 
@@ -79,4 +79,22 @@ test "the sheet closes if another tab changes the list" {
   open_idea(other, "A")
   other.click("Remove this idea")
   expect not tab.is_visible("Remove this idea") and places(tab) == ["1 B", "2 C"]
+}
+
+test "removing or renaming an idea leaves the others pencilled in" {
+  tab = start_saved("A B C", "C>B B>A", 3)
+  add_idea(tab, "D\nE")
+  (removed, left) = each(
+    ("A", "1 C may fall to 3rd, 2 B may fall to 4th, 3 Still open"),
+    ("B", "1 C may fall to 3rd, 2 A may fall to 4th, 3 Still open"),
+    ("D", "1 C may fall to 2nd, 2 B may fall to 3rd, 3 A may fall to 4th"),
+  )
+  open_idea(tab, removed)
+  tab.click("Remove this idea")
+  expect places(tab).join(", ") == left
+  open_idea(tab, "C")
+  tab.type("Title", "Z")
+  tab.click("Rename")
+  tab.click("Close")
+  expect places(tab).join(", ") == left.replace("C", "Z")
 }
