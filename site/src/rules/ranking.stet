@@ -2,15 +2,39 @@
 import ./answer { is_possible }
 import ./certainty { Certainty }
 import ./order { Order, needs_a_mention }
-import ./standing { Standing, is_known_against_all, standings }
+import ./standing { Standing, are_standings, is_exact, is_known_against_all, standings }
+
+part proofs/ranking
 
 // Each list is in order of the best place that its ideas could take. That's the place that a ranked
 // idea is shown in, in pencil until it's settled.
-pub data Ranking { ranked: List<Standing>, unranked: List<Standing> }
+pub type Ranking { pub readonly ranked: List<Standing>, pub readonly unranked: List<Standing> }
+  claim is_numbered(@ranked)
+
+// Whether the places go down the list as in 1, 2, 2, 4, perhaps with gaps. Ideas that share a place
+// share their range.
+pub spec fn is_numbered(ranked: [Standing]) -> Bool {
+  is_sorted = every later in 0..ranked.size {
+    every earlier in 0..=later { 1 <= ranked[earlier].best <= ranked[later].best }
+  }
+
+  is_sorted and every high in ranked {
+    every low in ranked { leaves_room(ranked, high, low) }
+  }
+}
+
+spec fn leaves_room(ranked: [Standing], high: Standing, low: Standing) -> Bool {
+  if high.best == low.best { return high.worst == low.worst }
+  low.best < high.best or low.best >= high.best + ranked.count(it => it.best == high.best)
+}
 
 pub fn rank(order: Order, top: Int, certainties: [Certainty]) -> Ranking {
   // Each idea appears exactly once.
   claim is_permutation(result.ranked + result.unranked, standings(order))
+  claim is_permutation(
+    result.ranked.map(it => it.idea) + result.unranked.map(it => it.idea),
+    order.ideas(),
+  )
 
   // The places agree with every answer in force.
   claim every answer in order.answers {
@@ -30,8 +54,11 @@ pub fn rank(order: Order, top: Int, certainties: [Certainty]) -> Ranking {
     }
   }
 
-  // An idea whose place is certain is never left unranked.
+  // An idea whose place is certain is never left unranked, or shown with any doubt.
   claim every left in result.unranked { not is_known_against_all(order, left.idea) }
+  claim every it in result.ranked {
+    (it.best == it.worst) == is_known_against_all(order, it.idea)
+  }
 
   // Any other idea is ranked just when it may be pencilled in.
   claim every it in result.ranked {
@@ -64,6 +91,7 @@ pub fn rank(order: Order, top: Int, certainties: [Certainty]) -> Ranking {
   }
 
   all = standings(order)
+  prove all.map(it => it.idea) == order.ideas()
   var ranked = List<Standing>(), unranked = List<Standing>()
   for at, it in all {
     invariant is_permutation(ranked + unranked, all[..at])
@@ -82,6 +110,18 @@ pub fn rank(order: Order, top: Int, certainties: [Certainty]) -> Ranking {
 
   ranked.sort_by(it => it.best)
   unranked.sort_by(it => (it.best, it.worst))
+  prove every it in ranked { all.has(it) and is_exact(it, order) }
+  prove every a in ranked {
+    every b in ranked { is_placed_truly(order, a, b) }
+  }
+
+  prove every high in ranked {
+    every low in ranked { leaves_room(ranked, high, low) }
+  } by {
+    ties_leave_room(order, all, ranked, unranked, high, low)
+  }
+
+  proof permutation_map(ranked + unranked, all, it => it.idea)
   Ranking { ranked, unranked }
 }
 

@@ -10,6 +10,9 @@ pub fn Standing.is_settled(self) -> Bool { @best == @worst }
 pub fn standings(order: Order) -> List<Standing> {
   claim are_standings(result, order)
 
+  // The range is no wider than the answers leave it.
+  claim every it in result { is_exact(it, order) }
+
   // However the ranking is finished, each idea's place will be in its range.
   claim every places: List<Int> {
     if is_possible(places, order.size, order.answers) {
@@ -33,6 +36,13 @@ pub spec fn are_standings(found: [Standing], order: Order) -> Bool {
         if order.leads(a, b) { found[a].best + Int(not order.leads(b, a)) <= found[b].best }
       }
   }
+}
+
+// At best, an idea comes after just those that are known to be before it. At worst, it comes after
+// all that it isn't known to lead.
+pub spec fn is_exact(it: Standing, order: Order) -> Bool {
+  it.best == 1 + order.ideas().count(other => order.is_before(other, it.idea))
+    and it.worst == 1 + order.ideas().count(other => not order.leads(it.idea, other))
 }
 
 pub spec fn is_known_against_all(order: Order, idea: Int) -> Bool {
