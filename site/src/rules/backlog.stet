@@ -1,9 +1,9 @@
 // Everything that the page keeps: the ideas, the answers, how many top places matter, and whose
 // places were certain when ideas were added.
 import json { Json }
-import ./answer { Answer }
+import ./answer { Answer, is_possible }
 import ./certainty { Certainty, after_adding, after_removing, are_carried_over }
-import ./order { Order }
+import ./order { Order, can_be_finished }
 import ./removal { former, keeps_answers, keeps_order, without_idea }
 import ./standing { is_known_against_all }
 
@@ -61,6 +61,7 @@ pub fn Backlog.add_ideas(edit self, titles: [Text]) {
   // Adding ideas loses no idea and no answer.
   claim @titles == old @titles + titles and @order.answers == (old @order).answers
   claim @top == old @top
+  claim never panics
 
   // It remembers just the places that are certain now, and what it already had about other ideas.
   claim every it: Certainty {
@@ -72,6 +73,7 @@ pub fn Backlog.add_ideas(edit self, titles: [Text]) {
       }
   }
 
+  proof can_be_finished(@order, @titles.size + titles.size)
   @certainties = after_adding(@certainties, @order)
   @titles.extend(titles)
   @order = Order.from_answers(@titles.size, @order.answers) else panic("new ideas made a circle")
@@ -79,6 +81,7 @@ pub fn Backlog.add_ideas(edit self, titles: [Text]) {
 
 pub fn Backlog.remove_idea(edit self, idea: Size) {
   require idea < @titles.size
+  claim never panics
 
   // The other ideas keep their titles, their order, their answers and their certainties.
   claim @titles.size == old @titles.size - 1 and @top == old @top
@@ -119,6 +122,13 @@ pub fn Backlog.snapshot(self) -> Snapshot {
 // Returns none for a snapshot that no backlog could have made, such as one with a circle.
 pub fn Snapshot.restore(self) -> Backlog? {
   claim if result is some(backlog) { backlog.snapshot() == self }
+  claim every places: List<Int> {
+    if @titles.size <= max_ideas
+        and is_possible(places, @titles.size, @answers)
+        and every it in @certainties { it.among <= @titles.size } {
+      result is not none
+    }
+  }
 
   if @titles.size > max_ideas or @certainties.any(it => it.among > @titles.size) { return none }
   Backlog {
@@ -127,6 +137,15 @@ pub fn Snapshot.restore(self) -> Backlog? {
     top: @top,
     certainties: @certainties,
   }
+}
+
+// No reload or Undo loses the list: what's saved always opens again, just as it was.
+pub proof fn always_reopens(backlog: Backlog) {
+  claim if backlog.snapshot().restore() returns opened {
+    opened is some(it) and it.snapshot() == backlog.snapshot()
+  }
+
+  can_be_finished(backlog.order, backlog.order.size)
 }
 
 pub Backlog is StandIn {

@@ -121,7 +121,9 @@ pub fn Order.add(edit self, answer: Answer) {
 // The order that's left once any answer about this pair is withdrawn.
 pub fn Order.without(self, a: Size, b: Size) -> Order {
   claim result.size == @size and result.answers == @answers.filter(it => not it.is_about(a, b))
+  claim never panics
 
+  proof can_be_finished(self, @size)
   Order.from_answers(@size, @answers.filter(it => not it.is_about(a, b)))
     else panic("fewer answers can't make a circle")
 }
@@ -168,6 +170,18 @@ pub proof fn needs_a_mention(order: Order, idea: Size) {
 
   needs_a_chain(order, List.filled_by(order.size, it => it == idea))
   needs_a_chain(order, List.filled_by(order.size, it => it != idea))
+}
+
+// Puts each of `size` ideas after just those that are known to come before it.
+pub spec fn best_places(order: Order, size: Size) -> List<Int> {
+  List.filled_by(size, idea => Int(order.ideas().count(other => order.is_before(other, idea))))
+}
+
+// Some ranking always agrees with all the answers, even after more ideas are added. So the claims
+// about every such ranking are never empty.
+pub proof fn can_be_finished(order: Order, size: Size) {
+  require size >= order.size
+  claim is_possible(best_places(order, size), size, order.answers)
 }
 
 // An answer is never taken for a circle if some ranking agrees with it and with all the others.

@@ -14,6 +14,13 @@ pub fn next_question(order: Order, top: Int) -> Question? {
     pair.left < pair.right < order.size and not order.knows(pair.left, pair.right)
   }
 
+  // No question is spent on an idea that can't reach the top.
+  claim if result is some(pair) {
+    standings(order)[pair.left].best <= top and standings(order)[pair.right].best <= top
+  }
+
+  claim never panics
+
   // The questions stop just when every idea that could be in the top has a certain place.
   claim (result is none) == every idea in standings(order) { idea.best > top or idea.is_settled() }
 
@@ -23,6 +30,21 @@ pub fn next_question(order: Order, top: Int) -> Question? {
   challenger = try open_ideas(all, top).min_by(it => (it.best, -it.worst))
   strangers = all.filter(it => not order.knows(challenger.idea, it.idea))
   opponent = choose_opponent(order, challenger, strangers, top)
+
+  // All that's before the best of the strangers is before the challenger too.
+  prove if every it in strangers { opponent.best <= it.best } {
+    opponent.best <= challenger.best
+  } by {
+    prove every it in all {
+      if order.is_before(it.idea, opponent.idea) { order.is_before(it.idea, challenger.idea) }
+    }
+
+    prove every other in order.ideas() {
+      all[other].idea == other
+        and if order.is_before(other, opponent.idea) { order.is_before(other, challenger.idea) }
+    }
+  }
+
   Question { left: min(challenger.idea, opponent.idea), right: max(challenger.idea, opponent.idea) }
 }
 
@@ -48,6 +70,7 @@ fn choose_opponent(
 ) -> Standing {
   proved require not strangers.is_empty()
   claim strangers.has(result)
+  claim result.best <= top or every it in strangers { result.best <= it.best }
 
   rival = strangers.min_by(it => (it.best, -it.worst)) else panic("there's no rival")
   camp = strangers.filter(it => order.leads(rival.idea, it.idea))

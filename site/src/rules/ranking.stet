@@ -29,6 +29,8 @@ spec fn leaves_room(ranked: [Standing], high: Standing, low: Standing) -> Bool {
 }
 
 pub fn rank(order: Order, top: Int, certainties: [Certainty]) -> Ranking {
+  claim never panics
+
   // Each idea appears exactly once.
   claim is_permutation(result.ranked + result.unranked, standings(order))
   claim is_permutation(

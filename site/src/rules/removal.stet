@@ -1,6 +1,6 @@
 // Takes an idea out of an order, and keeps all that was known about the others.
-import ./answer { Answer }
-import ./order { Order, needs_a_chain }
+import ./answer { Answer, is_possible }
+import ./order { Order, best_places, can_be_finished, needs_a_chain }
 
 part proofs/removal
 
@@ -18,6 +18,10 @@ pub fn without_idea(order: Order, removed: Size) -> Order {
   claim keeps_answers(result.answers, order.answers, removed)
 
   kept = order.answers.filter(it => not it.mentions(removed)).map(it => close_gap(it, removed))
+  proof can_be_finished(order, order.size)
+  spec places =
+    List.filled_by(order.size - 1, it => best_places(order, order.size)[former(it, removed)])
+  prove is_possible(places, order.size - 1, kept)
   var smaller = Order.from_answers(order.size - 1, kept) else panic("fewer answers made a circle")
   prove every it in order.answers { it.mentions(removed) or kept.has(close_gap(it, removed)) }
   bridges = bridges_over(order, removed)

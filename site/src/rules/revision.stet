@@ -48,6 +48,7 @@ pub fn Revision.drop_link(edit self, link: Answer) {
 
 // Returns none while the new answer still closes a circle.
 pub fn Revision.finish(self) -> Order? {
+  claim never panics
   claim (result is none) == @others.contradicts(@wanted)
   claim if result is some(order) {
     order.size == @others.size and order.answers == @others.answers + [@wanted]
@@ -62,6 +63,8 @@ pub fn Revision.finish(self) -> Order? {
 // The shortest circle that the new answer closes, starting with that answer. Each link ends where
 // the next begins. It's empty if there's no circle.
 pub fn Revision.circle(self) -> List<Answer> {
+  claim never panics
+
   // There's a circle to show just when the revision can't finish.
   claim result.is_empty() == (@finish() is not none)
 
