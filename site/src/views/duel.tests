@@ -56,3 +56,11 @@ test "two tabs share the work, and neither can undo the other's" {
   pick(other, "D")
   expect asked(tab) == ["B", "D"] and tab.is_disabled("Undo")
 }
+
+test "an answer that can't be saved still counts, and the person is told" {
+  tab = start_with("A B C", 3)
+  tab.set_storage_full(true)
+  pick(tab, "A")
+  expect asked(tab) == ["A", "C"]
+    and tab.is_visible("Your changes couldn't be saved on this device.")
+}

@@ -98,3 +98,12 @@ test "removing or renaming an idea leaves the others pencilled in" {
   tab.click("Close")
   expect places(tab).join(", ") == left.replace("C", "Z")
 }
+
+test "the keys can't undo the idea whose sheet is open, or answer behind it" {
+  tab = start_saved("A B", "A>B", 2)
+  add_idea(tab, "C")
+  open_idea(tab, "C")
+  tab.press(each("ctrl+z", "left"))
+  tab.click("Close")
+  expect tab.texts(css("[role=tab]")) == ["Unranked (1)", "Answers (1)"]
+}
