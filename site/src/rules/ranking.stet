@@ -123,7 +123,6 @@ pub fn rank(order: Order, top: Int, certainties: [Certainty]) -> Ranking {
     ties_leave_room(order, all, ranked, unranked, high, low)
   }
 
-  proof permutation_map(ranked + unranked, all, it => it.idea)
   Ranking { ranked, unranked }
 }
 

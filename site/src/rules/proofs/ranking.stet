@@ -13,7 +13,6 @@ proof fn ties_use_up_places(order: Order, all: [Standing], high: Standing, low: 
     high.best + all.count(it => are_equal(order, it.idea, high.idea)) <= low.best
   }
 
-  prove all.map(it => it.idea) == order.ideas()
   prove all.count(it => are_equal(order, it.idea, high.idea))
     == order.ideas().count(it => are_equal(order, it, high.idea))
 }
@@ -33,8 +32,6 @@ proof fn ties_leave_room(
 
   ties_use_up_places(order, all, high, low)
   count_same(ranked, it => it.best == high.best, it => are_equal(order, it.idea, high.idea))
-  prove ranked.count(it => are_equal(order, it.idea, high.idea))
-    <= all.count(it => are_equal(order, it.idea, high.idea))
 }
 
 // Whether the places of these two say just what the answers do.

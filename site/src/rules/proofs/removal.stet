@@ -77,18 +77,7 @@ proof fn forgets_nothing(order: Order, smaller: Order, removed: Size, from: Size
     if order.leads(former(from, removed), former(to, removed)) { smaller.leads(from, to) }
   }
 
+  // No answer leads out of the ideas that `from` still leads.
   led = List.filled_by(order.size, it => still_leads(order, smaller, removed, from, it))
-  prove every a in 0..order.size {
-    every b in 0..order.size {
-      if is_step(order, a, b) and still_leads(order, smaller, removed, from, a) {
-        still_leads(order, smaller, removed, from, b)
-      }
-    }
-  }
-
-  prove every it in order.answers {
-    is_step(order, it.first, it.second) and (not it.is_tie or is_step(order, it.second, it.first))
-  }
-
   needs_a_chain(order, led)
 }
