@@ -75,6 +75,13 @@ test "giving up halfway brings back the link that was already dropped" {
   ]
 }
 
+test "dropping a new tie gives up, though the circle shows it turned round" {
+  tab = start_saved("A B C", "A>B A>C C>B", 3)
+  change_answer(tab, "“A” comes before “B”", "Make them equal")
+  tab.click("Drop: “B” is equal to “A”")
+  expect links(tab).is_empty() and answers_listed(tab).last() == "A comes before B"
+}
+
 test "the keys answer nothing while a circle is showing" {
   tab = start_saved("A B C D", "A>B A>C C>B", 4)
   before = asked(tab)

@@ -41,6 +41,18 @@ test "starting a new list asks first" {
   expect tab.value("Paste your ideas") == ""
 }
 
+test "Undo can't bring an erased list back over the new one" {
+  tab = start_with("A B C", 1)
+  pick(tab, "A")
+  tab.click("More")
+  tab.click("Start a new list")
+  tab.click("Erase")
+  tab.type("Paste your ideas", "X\nY")
+  tab.click("Start comparing")
+  tab.press("ctrl+z")
+  expect asked(tab) == ["X", "Y"] and tab.is_disabled("Undo")
+}
+
 test "the keys are listed" {
   tab = start_with("A B", 1)
   tab.click("More")
