@@ -25,29 +25,35 @@ The list is saved in the browser, and shared by its tabs. Undo goes back as far 
 
 ## The rules that it keeps
 
-The claims are in site/src/rules/, and hold for every list and any answers.
+The claims are in site/src/rules/, and hold for every list and any answers. They go as far as the values that the page is given to draw: the board, the unranked list, the question and the circle. Drawing those is only tested.
 
-**The ranking agrees with every answer in force.** It's proved that those answers never form a circle, that each answer's winner has a higher place than its loser, and that equal ideas share a place. For an idea that isn't settled, that means the best place that it could take. It's also proved that however the ranking is finished, each idea's place is within the range worked out for it. (order.stet, ranking.stet, standing.stet)
+**The ranking agrees with every answer in force.** It's proved that some ranking always agrees with all those answers, that each answer's winner has a higher place than its loser, and that equal ideas share a place, on the board too. For an idea that isn't settled, that means the best place that it could take. It's also proved that however the ranking is finished, each idea's place is within the range worked out for it. That range runs from just after the ideas known to come before it, to just after all that could. (order.stet, standing.stet, ranking.stet, places.stet)
 
-**A pair whose order follows from the answers is never asked.** It's proved that no question is about a pair that's known, that the two ends of any chain of answers are known, and that nothing is guessed. The questions stop just when every idea that could be in the top has a certain place. (question.stet, order.stet)
+**A pair whose order follows from the answers is never asked.** It's proved that no question is about a pair that's known, and that a pair is known just when a chain of answers leads from one to the other. No question is about an idea that can't reach the top, and the questions stop just when every idea that could be in the top has a certain place. (question.stet, order.stet, chain.stet)
 
-**Ideas that haven't been put in order are unranked, and each idea appears exactly once.** It's proved that the ranked and unranked lists together hold each idea once, that the answers put the ranked ones in just the order that they're listed in, and that an idea whose place is certain is never unranked. (ranking.stet)
+**Ideas that haven't been put in order are unranked, and each idea appears exactly once.** It's proved that the board and the unranked list together hold each idea once, that the answers put the ranked ones in just the order that they're listed in, and that an idea whose place is certain is never unranked. One that no answer mentions is unranked, unless it's the only one. The board has every top place that a tie hasn't used up, and marks an idea's place as settled just when it's certain. (ranking.stet, places.stet)
 
-**No idea is given a place unless that place is certain, or only ideas added since it was certain could change it.** It's proved that adding ideas records just the places that are certain then. It's also proved that however the ranking is finished, the same ideas come before a ranked one, apart from any added since its record was made. That later changes keep those records right is only tested. (backlog.stet, certainty.stet, ranking.stet)
+**No idea is given a place unless that place is certain, or only ideas added since it was certain could change it.** It's proved that adding ideas records just the places that are certain then, that a removal carries the other ideas' records over, and that answering, revising, withdrawing, renaming and resizing the top leave them alone. An uncertain idea is pencilled in just when the conditions under "Using it" hold. However the ranking is finished, the same ideas come before a ranked one, apart from any added since its record was made. (backlog.stet, certainty.stet, ranking.stet)
 
-It's also proved that adding ideas loses no answer, and that each step of a revision removes only the answer that it replaces or the link that's dropped. That relies on `Answer.is_about` to match an answer to its pair, which is only tested.
+**A revision that makes a circle shows a real one.** It's proved that there's a circle to show just when the revision can't finish. It has at least three links, which join up and aren't all ties. The first is the new answer, and the rest are answers in force that haven't been dropped. Each step removes only what was said about the pair that it replaces or drops, and each drop leaves fewer answers, so the circles run out. The chain that explains an order on an idea's sheet is proved real in the same way. (revision.stet, chain.stet)
+
+**A change loses nothing that it isn't about.** It's proved that adding ideas loses no idea or answer, and that an answer, a revision, a new title or a new number of places changes only its own part of the list. After a removal, the other ideas keep their titles, the answers among them, and just the order that they had. What's saved, or kept for Undo, holds the whole list and is never refused when it's opened again. Writing it as JSON and storing it are only tested. (backlog.stet, removal.stet)
+
+It's also proved that nothing calls `session.erase` until the person has said yes. That proof, and the one that the board is laid out from a well-numbered list, rest on Stet's experimental model of a page. (app.stet, places.stet)
+
+### What's checked as it runs
+
+A change is stopped if it names an idea that isn't there, takes the list past 300 ideas, or answers a question about a pair that's already known. A save is refused if it has a circle, too many ideas, or names an idea that's missing.
 
 ### What's only tested
 
-- All that the page draws, copies, downloads and saves, and that each control calls the right rule.
-- That the circle which is shown is a real one, and the chain of answers that explains an order.
-- How few questions are asked, and that none is about an idea that can't reach the top.
-- That a pencilled idea stays for as long as it should, and goes once it can't make the top.
-- That a list saved by the first version still opens. It starts with nothing pencilled in.
-- That an idea which no answer mentions is unranked, unless it's the only one.
-- That removing an idea keeps the order of the others.
+- All that the page draws, copies, downloads and stores, and that each control calls the right rule with the right values. That includes Undo, giving up a revision, and sharing between tabs. session.tests plays generated sessions, and checks the board, the unranked list, the question, each circle and the CSV against the answers that the page lists.
+- That a circle, or a chain that explains an order, is the shortest one.
+- How few questions are asked.
+- That a list saved by an earlier version still opens. One from the first version starts with nothing pencilled in.
 - Reading a pasted list, and the counts of pairs and places.
-- That nothing panics. The proofs are about calls that return.
+- That every call ends. The proofs are about calls that return.
+- That the page doesn't panic. That's proved only of the rules that add or remove ideas, withdraw an answer, rank, choose a question, find a circle and finish a revision.
 
 ## Where the brief was silent
 
@@ -62,7 +68,7 @@ It's also proved that adding ideas loses no answer, and that each step of a revi
 
 ## The code
 
-- site/src/rules/ has the rules, with no vars or views. Start with order.stet. question.stet explains how pairs are chosen.
+- site/src/rules/ has the rules, with no vars or views. Start with order.stet. question.stet explains how pairs are chosen. The longer lemmas are in its proofs/ folder.
 - site/src/session.stet has the state, and every change to it.
 - site/src/views/ has the views, with their styles and page tests beside them.
 
