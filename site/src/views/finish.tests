@@ -1,4 +1,4 @@
-import test_tabs { css }
+import test_tabs { css, open_tab }
 import ../steps { asked, copy_text, download_rows, pick, start_saved, start_with }
 
 with test_tabs
@@ -63,4 +63,19 @@ test "the keys are listed" {
 test "a large tie for first is counted, and not spelled out" {
   tab = start_saved("A B C D", "A=B C=D B=C", 1)
   expect tab.texts(css(".finish h2")) == ["4 equal ideas"]
+}
+
+test "Erase spares a list that another tab made while the question was open" {
+  tab = start_with("A B", 1)
+  tab.click("More")
+  tab.click("Start a new list")
+  other = open_tab("/")
+  other.click("More")
+  other.click("Start a new list")
+  other.click("Erase")
+  other.type("Paste your ideas", "X\nY\nZ")
+  other.click("Start comparing")
+  pick(other, "Y")
+  tab.click("Erase")
+  expect asked(other) == ["Y", "Z"] and asked(tab) == ["Y", "Z"]
 }
