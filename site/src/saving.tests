@@ -1,0 +1,45 @@
+// What's been saved outlasts other tabs.
+import test_tabs { css, open_tab }
+import ./steps { add_idea, asked, change_answer, pick, start_with }
+
+with test_tabs
+
+const newer_list = `{"titles":["X","Y"],"answers":[],"top":1}`
+const warning = "The list has changed in another tab, so that wasn't done."
+
+test "no change is saved over a list that this tab hasn't shown" {
+  tab = start_with("A B C D", 2)
+  pick(tab, "A C")
+  tab.click("Undo")
+  tab.store(:local, "backlog", newer_list, is_heard: false)
+  match each(0..6) {
+    0 => pick(tab, "D")
+    1 => add_idea(tab, "E")
+    2 => change_answer(tab, "“A” comes before “B”", each("Put “B” first", "Withdraw this answer"))
+    3 => tab.click(each("Undo", "Redo", "One more place"))
+    4 => {
+      tab.click(css(".title", text: "D"))
+      tab.type("Title", "Z")
+      tab.click(each("Rename", "Remove this idea"))
+    }
+    else => {
+      tab.click("More")
+      tab.click("Start a new list")
+      tab.click("Erase")
+    }
+  }
+
+  expect tab.stored(:local, "backlog") == newer_list and asked(tab) == ["X", "Y"]
+  expect tab.is_visible(warning) and tab.is_disabled("Undo") and tab.is_disabled("Redo")
+  for report in ["Added", "Removed", "comes before"] {
+    expect not tab.has_text(css("body"), report)
+  }
+}
+
+test "a new list isn't started over one that this tab hasn't shown" {
+  tab = open_tab("/")
+  tab.type("Paste your ideas", "A\nB")
+  tab.store(:local, "backlog", newer_list, is_heard: false)
+  tab.click("Start comparing")
+  expect asked(tab) == ["X", "Y"] and tab.is_visible(warning)
+}
