@@ -7,7 +7,7 @@ import ./views/setup { Setup }
 import ./views/workspace { Workspace }
 
 // Erasing the list can't be undone, so no control does it without asking.
-claim before session.erase() { dialog.confirm returned true }
+claim before session.erase(_) { dialog.confirm returned true }
 
 view Page() {
   <div on.keydown={commands.press(event)}>

@@ -1,6 +1,6 @@
 // What's been saved outlasts other tabs.
 import test_tabs { css, open_tab }
-import ./steps { add_idea, asked, change_answer, pick, start_with }
+import ./steps { add_idea, answers_listed, asked, change_answer, pick, start_with }
 
 with test_tabs
 
@@ -42,4 +42,23 @@ test "a new list isn't started over one that this tab hasn't shown" {
   tab.store(:local, "backlog", newer_list, is_heard: false)
   tab.click("Start comparing")
   expect asked(tab) == ["X", "Y"] and tab.is_visible(warning)
+}
+
+test "work goes on while the store is full, and is all saved once there's room" {
+  tab = start_with("A B C D", 4)
+  tab.set_storage_full(true)
+  pick(tab, "A C A")
+  tab.click("Undo")
+  tab.set_storage_full(false)
+  pick(tab, "C")
+  tab.reload()
+  expect answers_listed(tab) == ["C comes before A", "C comes before D", "A comes before B"]
+}
+
+test "a new list can be started over a damaged one, whose text is kept" {
+  tab = open_tab("/")
+  tab.store(:local, "backlog", "damaged")
+  tab.type("Paste your ideas", "A\nB")
+  tab.click("Start comparing")
+  expect asked(tab) == ["A", "B"] and tab.stored(:local, "backlog.unread") == "damaged"
 }

@@ -26,6 +26,7 @@ pub var pending: Revision? = none
 // The idea whose sheet is open.
 pub var opened: Size? = none
 
+pub live on_screen = @saved.value.snapshot()
 pub live titles = @saved.value.titles
 pub live known = @saved.value.order
 pub live top = @saved.value.top
@@ -44,13 +45,17 @@ pub fn start(new_titles: [Text], places: Top) {
   var fresh = Backlog()
   fresh.add_ideas(new_titles)
   fresh.set_top(places)
-  save(fresh)
-  @history.clear()
+  if save(fresh, copy @on_screen) { @history.clear() }
 }
 
-pub fn erase() { start([], copy @top) }
+// `asked_about` is the list that was showing when the person was asked.
+pub fn erase(asked_about: Snapshot) {
+  var empty = Backlog()
+  empty.set_top(asked_about.top)
+  if save(empty, asked_about) { @history.clear() }
+}
 
-pub fn add_ideas(new_titles: [Text]) { change((edit it) => it.add_ideas(new_titles)) }
+pub fn add_ideas(new_titles: [Text]) -> Bool { change((edit it) => it.add_ideas(new_titles)) }
 
 pub fn open_idea(idea: Size) { @opened = idea }
 
@@ -59,9 +64,9 @@ pub fn close_idea() { @opened = none }
 pub fn rename(idea: Size, title: Str) { change((edit it) => it.rename(idea, title)) }
 
 pub fn remove_idea(idea: Size) {
-  toasts.show("Removed “{@titles[idea]}”.")
+  title = copy @titles[idea]
   @opened = none
-  change((edit it) => it.remove_idea(idea))
+  if change((edit it) => it.remove_idea(idea)) { toasts.show("Removed “{title}”.") }
 }
 
 pub fn set_top(places: Top) { change((edit it) => it.set_top(places)) }
@@ -75,7 +80,7 @@ pub fn choose(choice: Choice) {
   }
 
   inferred_before = @figures.inferred_pairs
-  change((edit it) => it.add_answer(given))
+  if not change((edit it) => it.add_answer(given)) { return }
   @news = News { given, inferred_pairs: @figures.inferred_pairs - inferred_before }
 }
 
@@ -96,7 +101,7 @@ pub fn cancel_revision() { @pending = none }
 
 fn advance(next: Revision) {
   if next.finish() is some(revised) {
-    change((edit it) => it.set_order(revised))
+    if not change((edit it) => it.set_order(revised)) { return }
     toasts.show("Now {sentence(next.wanted, @titles)}.")
   } else {
     @pending = next
@@ -104,31 +109,45 @@ fn advance(next: Revision) {
 }
 
 pub fn step_back() {
-  var snapshot = @saved.value.snapshot()
+  var snapshot = copy @on_screen
   if @history.undo(edit snapshot) { restore(snapshot) }
 }
 
 pub fn step_forward() {
-  var snapshot = @saved.value.snapshot()
+  var snapshot = copy @on_screen
   if @history.redo(edit snapshot) { restore(snapshot) }
 }
 
 fn restore(snapshot: Snapshot) {
-  save(snapshot.restore() else panic("Undo kept a bad snapshot"))
+  _ = save(snapshot.restore() else panic("Undo kept a bad snapshot"), copy @on_screen)
 }
 
-fn change(make_change: fn(edit Backlog)) {
-  before = @saved.value.snapshot()
+// Returns whether the list was changed.
+fn change(make_change: fn(edit Backlog)) -> ignorable Bool {
+  before = copy @on_screen
   var changed = copy @saved.value
   make_change(edit changed)
-  if changed.snapshot() == before { return }
+  if changed.snapshot() == before or not save(changed, before) { return false }
   @history.record(before)
-  save(changed)
+  true
 }
 
-fn save(changed: Backlog) {
-  @saved.set(changed)
-  (@news, @pending) = (none, none)
+// Returns false, and saves nothing, if the list is no longer the one that the person had seen.
+fn save(changed: Backlog, seen: Snapshot) -> Bool {
+  is_current = @saved.change(stored => {
+    if stored.snapshot() != seen { return false }
+    stored = copy changed
+    true
+  })
+
+  if is_current {
+    (@news, @pending) = (none, none)
+  } else {
+    catch_up()
+    toasts.show("The list has changed in another tab, so that wasn't done.", kind: :warning)
+  }
+
+  is_current
 }
 
 // Another tab has changed the backlog, and an Undo here would erase its work.

@@ -14,7 +14,7 @@ pub view AddIdeasDialog(edit text: Text, on.close) {
   fn add() {
     if not @is_ready { return }
     titles = copy @pasted.titles
-    session.add_ideas(titles)
+    if not session.add_ideas(titles) { return on.close() }
     toasts.show("Added {titles.size.with_noun("idea", "ideas")}. Your answers all still stand.")
     @text = ""
     on.close()

@@ -29,8 +29,9 @@ pub view MoreMenu() {
 action start_over() {
   skip if running
 
+  asked_about = copy session.on_screen
   detail = "This erases the ideas and answers that are here, and can't be undone."
   if await dialog.confirm("Start a new list?", detail, accept: "Erase", is_destructive: true) {
-    session.erase()
+    session.erase(asked_about)
   }
 }
