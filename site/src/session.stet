@@ -42,6 +42,7 @@ pub live can_redo = @history.can_redo()
 pub live top_places = min(Int(@top), Int(@titles.size))
 
 pub fn start(new_titles: [Text], places: Top) {
+  if not @titles.is_empty() { panic("only `erase` may wipe a list, since that's asked about") }
   var fresh = Backlog()
   fresh.add_ideas(new_titles)
   fresh.set_top(places)
