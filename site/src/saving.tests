@@ -1,6 +1,6 @@
-// What's been saved outlasts other tabs.
+// What's been saved outlasts other tabs, and a crash.
 import test_tabs { css, open_tab }
-import ./steps { add_idea, answers_listed, asked, change_answer, pick, start_with }
+import ./steps { add_idea, answers_listed, asked, change_answer, crash_after, pick, start_with }
 
 with test_tabs
 
@@ -61,4 +61,10 @@ test "a new list can be started over a damaged one, whose text is kept" {
   tab.type("Paste your ideas", "A\nB")
   tab.click("Start comparing")
   expect asked(tab) == ["A", "B"] and tab.stored(:local, "backlog.unread") == "damaged"
+}
+
+test "answers outlast a browser that's killed" {
+  tab = start_with("A B C D", 4)
+  crash_after(tab, () => pick(tab, "A C"))
+  expect answers_listed(tab) == ["C comes before D", "A comes before B"]
 }

@@ -1,7 +1,7 @@
 // Things that a person does, for the page tests to share.
 import csv
 import json
-import test_tabs { BrowserTab, css, open_tab }
+import test_tabs { BrowserTab, TabStorageArea, css, open_tab }
 import ./rules/answer { Answer }
 import ./rules/backlog { Snapshot, Top }
 
@@ -83,4 +83,25 @@ pub fn download_rows(tab: BrowserTab) -> List<Text> {
   tab.click("Download as CSV")
   file = tab.downloads().last() else panic("nothing was downloaded")
   csv.rows(file.text(), ',')[1..].map(row => row.join("|"))
+}
+
+// Kills the browser before what these steps stored has reached the disk, and opens the page again.
+// Stet then puts back what was in `:unsent`, and nothing else.
+pub fn crash_after(tab: BrowserTab, steps: fn()) {
+  areas: List<TabStorageArea> = [:local, :unsent]
+  on_disk = areas.map(area => stored_in(tab, area))
+  steps()
+  rescued = stored_in(tab, :unsent)
+  for i, area in areas {
+    for key in tab.stored_keys(area) {
+      tab.store(area, key, on_disk[i].get(key), is_heard: false)
+    }
+  }
+
+  tab.reload()
+  for key, text in rescued { tab.store(:unsent, key, text) }
+}
+
+fn stored_in(tab: BrowserTab, area: TabStorageArea) -> Map<Text, Text> {
+  Map.of(tab.stored_keys(area), key => (key, tab.stored(area, key) else panic("a key has no text")))
 }
