@@ -1,5 +1,5 @@
 // What's been saved outlasts other tabs, and a crash.
-import test_tabs { css, open_tab }
+import test_tabs { BrowserTab, css, open_tab }
 import ./steps { add_idea, answers_listed, asked, change_answer, crash_after, pick, start_with }
 
 with test_tabs
@@ -7,11 +7,15 @@ with test_tabs
 const newer_list = `{"titles":["X","Y"],"answers":[],"top":1}`
 const warning = "The list has changed in another tab, so that wasn't done."
 
-test "no change is saved over a list that this tab hasn't shown" {
+// There's one answer in force, and another to redo.
+fn start_work() -> BrowserTab {
   tab = start_with("A B C D", 2)
   pick(tab, "A C")
   tab.click("Undo")
-  tab.store(:local, "backlog", newer_list, is_heard: false)
+  tab
+}
+
+fn make_each_change(tab: BrowserTab) {
   match each(0..6) {
     0 => pick(tab, "D")
     1 => add_idea(tab, "E")
@@ -28,7 +32,12 @@ test "no change is saved over a list that this tab hasn't shown" {
       tab.click("Erase")
     }
   }
+}
 
+test "no change is saved over a list that this tab hasn't shown" {
+  tab = start_work()
+  tab.store(:local, "backlog", newer_list, is_heard: false)
+  make_each_change(tab)
   expect tab.stored(:local, "backlog") == newer_list and asked(tab) == ["X", "Y"]
   expect tab.is_visible(warning) and tab.is_disabled("Undo") and tab.is_disabled("Redo")
   for report in ["Added", "Removed", "comes before"] {
@@ -67,4 +76,15 @@ test "answers outlast a browser that's killed" {
   tab = start_with("A B C D", 4)
   crash_after(tab, () => pick(tab, "A C"))
   expect answers_listed(tab) == ["C comes before D", "A comes before B"]
+}
+
+test "every kind of change outlasts a crash" {
+  tab = start_work()
+  var latest: Text? = none
+  crash_after(tab, () => {
+    make_each_change(tab)
+    latest = tab.stored(:local, "backlog")
+  })
+
+  expect tab.stored(:local, "backlog") == latest
 }
