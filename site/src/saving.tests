@@ -88,3 +88,13 @@ test "every kind of change outlasts a crash" {
 
   expect tab.stored(:local, "backlog") == latest
 }
+
+test "another tab's spare copy that's heard late doesn't take back a newer answer" {
+  tab = start_with("A B C D", 4)
+  watcher = open_tab("/")
+  pick(tab, "A")
+  earlier = tab.stored(:unsent, "spare")
+  pick(tab, "C")
+  watcher.store(:unsent, "spare", earlier)
+  expect asked(watcher) == ["A", "C"] and asked(tab) == ["A", "C"] and tab.is_enabled("Undo")
+}

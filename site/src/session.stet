@@ -17,6 +17,19 @@ pub type Choice = left | equal | right
 pub data News { given: Answer, inferred_pairs: Int }
 
 live saved = storage.slot("backlog", Backlog(), on.outside_change: catch_up())
+
+// A browser that's killed can lose a minute of saves, except in `:unsent`, which Stet puts back a
+// moment after the page opens. So a spare copy goes there. The list itself stays where earlier
+// versions of the page look for it.
+live spare = storage.slot(
+  "spare",
+  Backlog().snapshot(),
+  area: :unsent,
+  shows_notice: false,
+  on.outside_change: recover(),
+)
+var has_changed_since_opening = false
+
 var history = undo.History<Snapshot>.new(max_steps: 300)
 pub var news: News? = none
 
@@ -142,6 +155,8 @@ fn save(changed: Backlog, seen: Snapshot) -> Bool {
   })
 
   if is_current {
+    @spare.set(changed.snapshot())
+    @has_changed_since_opening = true
     (@news, @pending) = (none, none)
   } else {
     catch_up()
@@ -153,6 +168,14 @@ fn save(changed: Backlog, seen: Snapshot) -> Bool {
 
 // Another tab has changed the backlog, and an Undo here would erase its work.
 fn catch_up() {
+  @has_changed_since_opening = true
   @history.clear()
   (@news, @pending, @opened) = (none, none, none)
+}
+
+// Other tabs write the spare too, but only after the list, so theirs may be the older of the two.
+fn recover() {
+  if @has_changed_since_opening { return }
+  rescued = @spare.found?.restore() else return
+  _ = save(rescued, copy @on_screen)
 }
