@@ -42,3 +42,10 @@ test "a damaged save is reported" {
   tab.reload()
   expect tab.is_visible("The list that was saved here couldn't be read.")
 }
+
+test "a list that's half typed outlasts a reload" {
+  tab = open_tab("/")
+  tab.type("Paste your ideas", "Search\nExport")
+  tab.reload()
+  expect tab.value("Paste your ideas") == "Search\nExport"
+}
