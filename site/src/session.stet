@@ -30,6 +30,9 @@ live spare = storage.slot(
 )
 var has_changed_since_opening = false
 
+// Ideas that have been typed in this tab, and aren't in the list yet.
+live draft = storage.slot<Text>("draft", "", area: :session)
+
 var history = undo.History<Snapshot>.new(max_steps: 300)
 pub var news: News? = none
 
@@ -40,6 +43,7 @@ pub var pending: Revision? = none
 pub var opened: Size? = none
 
 pub live on_screen = @saved.value.snapshot()
+pub live typed = @draft.value
 pub live titles = @saved.value.titles
 pub live known = @saved.value.order
 pub live top = @saved.value.top
@@ -54,12 +58,16 @@ pub live can_redo = @history.can_redo()
 // A short list has fewer places than were asked for.
 pub live top_places = min(Int(@top), Int(@titles.size))
 
+pub fn set_typed(text: Text) { @draft.set(text) }
+
 pub fn start(new_titles: [Text], places: Top) {
   if not @titles.is_empty() { panic("only `erase` may wipe a list, since that's asked about") }
   var fresh = Backlog()
   fresh.add_ideas(new_titles)
   fresh.set_top(places)
-  if save(fresh, copy @on_screen) { @history.clear() }
+  if not save(fresh, copy @on_screen) { return }
+  @history.clear()
+  @draft.set("")
 }
 
 // `asked_about` is the list that was showing when the person was asked.
@@ -69,7 +77,11 @@ pub fn erase(asked_about: Snapshot) {
   if save(empty, asked_about) { @history.clear() }
 }
 
-pub fn add_ideas(new_titles: [Text]) -> Bool { change((edit it) => it.add_ideas(new_titles)) }
+pub fn add_ideas(new_titles: [Text]) {
+  if not change((edit it) => it.add_ideas(new_titles)) { return }
+  toasts.show("Added {new_titles.size.with_noun("idea", "ideas")}. Your answers all still stand.")
+  @draft.set("")
+}
 
 pub fn open_idea(idea: Size) { @opened = idea }
 

@@ -1,15 +1,17 @@
 import ../rules/backlog { max_ideas }
 import ../rules/paste { Pasted }
+import ../session
 
 // A box to paste ideas into, which says what it found. `room` is how many more ideas would fit.
-pub view ListField(label: Str, edit text: Text, pasted: Pasted, room: Int) {
+pub view ListField(label: Str, pasted: Pasted, room: Int) {
   <div>
     <label>
       {label}
       <textarea
         autofocus
         placeholder={"Dark mode\nWork offline\nCalendar sync"}
-        value={edit @text}
+        value={session.typed}
+        on.input={session.set_typed(value)}
       ></textarea>
     </label>
     <p class="found muted" class.danger={pasted.titles.size > room} role="status">

@@ -33,9 +33,8 @@ view Pitch() {
 }
 
 view ListForm() {
-  var text = ""
   var top: Top? = session.top
-  live pasted = read_list(@text, [])
+  live pasted = read_list(session.typed, [])
   live count = @pasted.titles.size
   live is_ready = 2 <= @count <= max_ideas and @top is not none
 
@@ -43,7 +42,7 @@ view ListForm() {
     if session.is_unreadable {
       <p class="alert warning">"The list that was saved here couldn't be read."</p>
     }
-    <ListField label="Paste your ideas" text={edit @text} pasted={@pasted} room={max_ideas}/>
+    <ListField label="Paste your ideas" pasted={@pasted} room={max_ideas}/>
     <label class="top">
       "How many top places matter?"
       <input type="number" min="1" max={max_ideas} value={edit @top}/>
@@ -53,8 +52,10 @@ view ListForm() {
       <button class="primary" disabled={not @is_ready}>
         "Start comparing"<Icon name={icons.arrow_right}/>
       </button>
-      if @text.is_blank() {
-        <button type="button" on.click={@text = sample.trim()}>"Try a sample list"</button>
+      if session.typed.is_blank() {
+        <button type="button" on.click={session.set_typed(sample.trim())}>
+          "Try a sample list"
+        </button>
       }
     </footer>
   </form>

@@ -5,7 +5,6 @@ import ./more_menu { MoreMenu }
 
 pub view Toolbar() {
   var is_adding = false
-  var new_ideas = ""
 
   <header class="toolbar">
     <h1><img src="/icon.svg" alt=""/><span>"Which Comes First"</span></h1>
@@ -31,6 +30,6 @@ pub view Toolbar() {
     <MoreMenu/>
   </header>
   if @is_adding {
-    <AddIdeasDialog text={edit @new_ideas} on.close={@is_adding = false}/>
+    <AddIdeasDialog on.close={@is_adding = false}/>
   }
 }
