@@ -62,7 +62,7 @@ test "removing an idea keeps the others in order, and can be undone" {
   expect places(tab) == ["1 C", "2 B", "3 A"]
 }
 
-test "removing every idea leads back to the first screen" {
+test "removing every idea leads back to the first screen, and can be undone" {
   tab = start_saved("A B", "A>B", 2)
   for title in ["B", "A"] {
     open_idea(tab, title)
@@ -70,6 +70,9 @@ test "removing every idea leads back to the first screen" {
   }
 
   expect tab.is_visible("Paste your ideas")
+  tab.click("Undo the last removal")
+  tab.click("Undo")
+  expect places(tab) == ["1 A", "2 B"]
 }
 
 test "the sheet closes if another tab changes the list" {
