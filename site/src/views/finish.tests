@@ -47,6 +47,7 @@ test "Undo can't bring an erased list back over the new one" {
   tab.click("More")
   tab.click("Start a new list")
   tab.click("Erase")
+  expect not tab.is_visible("Undo the last removal")
   tab.type("Paste your ideas", "X\nY")
   tab.click("Start comparing")
   tab.press("ctrl+z")

@@ -42,6 +42,11 @@ view ListForm() {
     if session.is_unreadable {
       <p class="alert warning">"The list that was saved here couldn't be read."</p>
     }
+    if session.can_undo {
+      <button type="button" on.click={session.step_back()}>
+        <Icon name={icons.undo_2}/>"Undo the last removal"
+      </button>
+    }
     <ListField label="Paste your ideas" pasted={@pasted} room={max_ideas}/>
     <label class="top">
       "How many top places matter?"
