@@ -1,4 +1,4 @@
-import test_tabs { css, wait }
+import test_tabs { css, open_tab, wait }
 import ../steps { answers_listed, asked, change_answer, open_answers, pick, start_with }
 
 with test_tabs
@@ -32,4 +32,14 @@ test "moving between the tabs with the arrows answers nothing" {
   tab.press_in("Unranked (3)", each("left", "right"))
   expect tab.is_visible("Your answers will be listed here, to look over or change.")
   expect asked(tab) == ["A", "B"]
+}
+
+test "an open menu stays with its answer when another tab withdraws an earlier one" {
+  tab = start_with("A B C D E F", 3)
+  pick(tab, "A C E")
+  open_answers(tab)
+  tab.click("Change: “C” comes before “D”")
+  change_answer(open_tab("/"), "“A” comes before “B”", "Withdraw this answer")
+  tab.click("Withdraw this answer")
+  expect answers_listed(tab) == ["E comes before F"]
 }
