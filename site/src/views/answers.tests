@@ -1,4 +1,4 @@
-import test_tabs { css, open_tab, wait }
+import test_tabs { css, open_tab, role, wait }
 import ../steps { answers_listed, asked, change_answer, open_answers, pick, start_with }
 
 with test_tabs
@@ -42,4 +42,25 @@ test "an open menu stays with its answer when another tab withdraws an earlier o
   change_answer(open_tab("/"), "“A” comes before “B”", "Withdraw this answer")
   tab.click("Withdraw this answer")
   expect answers_listed(tab) == ["E comes before F"]
+}
+
+test "however the answers shift, an open menu is about the pair that it was opened for, or closes" {
+  tab = start_with("A B C D E F", 3)
+  pick(tab, "A C E")
+  change_answer(tab, "“A” comes before “B”", "Put “B” first")
+  (first, second) = each(("B", "A"), ("C", "D"), ("E", "F"))
+  tab.click("Change: “{first}” comes before “{second}”")
+  other = open_tab("/")
+  match each(0..3) {
+    0 => tab.press("ctrl+z")
+    1 => change_answer(other, "“C” comes before “D”", each("Put “D” first", "Withdraw this answer"))
+    else => {
+      other.click(css(".title", text: each("A", "D")))
+      other.click("Remove this idea")
+    }
+  }
+
+  offers = tab.texts(role(:menuitem)).filter(it => it.starts_with("Put"))
+  expect offers.all(it => it == "Put “{first}” first" or it == "Put “{second}” first")
+  expect offers.is_empty() == (tab.count(css("td", text: first)) == 0)
 }
