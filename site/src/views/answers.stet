@@ -16,7 +16,7 @@ pub view Answers() {
     data_table.actions_column("Change", width: 104),
   ]
   live rows = List.filled_by(session.known.answers.size, row_for).reversed()
-  live table = data_table.table(@rows, row => "{row.number}", @columns)
+  live table = data_table.table(@rows, id_of, @columns)
 
   <data_table.Search table={@table} label="Search the answers"/>
   <data_table.Table
@@ -48,3 +48,6 @@ fn row_for(number: Size) -> Row {
     second: session.titles[given.second],
   }
 }
+
+// A row's open menu goes with its id. Answers and ideas both shift position, so that's its titles.
+fn id_of(row: Row) -> Text { [row.first, row.second].sorted().join("\n") }
