@@ -64,3 +64,11 @@ test "an answer that can't be saved still counts, and the person is told" {
   expect asked(tab) == ["A", "C"]
     and tab.is_visible("Your changes couldn't be saved on this device.")
 }
+
+test "the arrows still answer after a look at an unranked idea" {
+  tab = start_with("A B C D", 4)
+  tab.click(css(".title", text: "C"))
+  tab.press("escape")
+  tab.press("left")
+  expect asked(tab) == ["C", "D"]
+}
