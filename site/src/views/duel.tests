@@ -1,5 +1,5 @@
 import test_tabs { css, open_tab }
-import ../steps { asked, pick, start_with }
+import ../steps { asked, open_answers, pick, start_with }
 
 with test_tabs
 
@@ -71,4 +71,26 @@ test "the arrows still answer after a look at an unranked idea" {
   tab.press("escape")
   tab.press("left")
   expect asked(tab) == ["C", "D"]
+}
+
+test "the arrows answer from every button that has no use for them" {
+  tab = start_with("A B C", 3)
+  pick(tab, "A A")
+  if each(false, true) { open_answers(tab) }
+  tab.focus("Undo")
+  for _ in 0..each(0..tab.count(css("button"))) { tab.press("tab") }
+
+  if tab.count(css("button:focus:not([role=tab])")) == 0 { return }
+  tab.press(each("left", "right"))
+  expect tab.is_visible("Answers (3)")
+}
+
+test "no key answers from inside a menu" {
+  tab = start_with("A B C", 3)
+  pick(tab, "A")
+  open_answers(tab)
+  tab.click(each("More", "Change: “A” comes before “B”"))
+  if each(false, true) { tab.press("down") }
+  tab.press(each("left", "right", "="))
+  expect tab.is_visible("Answers (1)")
 }
