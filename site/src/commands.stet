@@ -24,8 +24,3 @@ pub fn press(key: KeyEvent) {
     :redo => session.step_forward()
   }
 }
-
-// Among tabs and in menus the arrows move the focus, so they mustn't answer the question too.
-pub fn keep_arrows(key: KeyEvent) {
-  if key.key is "ArrowLeft" | "ArrowRight" { key.stop_propagation() }
-}

@@ -1,6 +1,5 @@
 // The tabs below the question.
 import widgets/tabs
-import ../commands { keep_arrows }
 import ../session
 import ./answers { Answers }
 import ./unranked { Unranked }
@@ -10,13 +9,14 @@ type Shown = unranked | answers
 pub view Details() {
   var shown = Shown.unranked
 
-  <div class="stack" on.keydown={keep_arrows(event)}>
+  <div class="stack">
     <tabs.Tabs
       id="details"
       aria-label="Details"
       items={Shown.all}
       selected={@shown}
       on.select={@shown = value}
+      on.keydown={keep_arrows(event)}
     >
       view label(tab) {
         match tab {
@@ -32,4 +32,9 @@ pub view Details() {
       }
     </tabs.Panel>
   </div>
+}
+
+// Among the tabs the arrows move the focus, so they mustn't answer the question too.
+fn keep_arrows(key: KeyEvent) {
+  if key.key is "ArrowLeft" | "ArrowRight" { key.stop_propagation() }
 }

@@ -1,22 +1,20 @@
 import icons { Icon }
 import widgets/dialog
 import widgets/menus { Menu, MenuItem }
-import ../commands { KeysHelp, keep_arrows }
+import ../commands { KeysHelp }
 import ../session
 import ../sharing
 
 pub view MoreMenu() {
   var shows_keys = false
 
-  <div on.keydown={keep_arrows(event)}>
-    <Menu class="ghost icon" aria-label="More">
-      view label() { <Icon name={icons.ellipsis}/> }
-      <MenuItem on.click={sharing.copy_ranking()}>"Copy as text"</MenuItem>
-      <MenuItem on.click={sharing.download_ranking()}>"Download as CSV"</MenuItem>
-      <MenuItem on.click={@shows_keys = true}>"Show the keys"</MenuItem>
-      <MenuItem on.click={start_over()}>"Start a new list"</MenuItem>
-    </Menu>
-  </div>
+  <Menu class="ghost icon" aria-label="More">
+    view label() { <Icon name={icons.ellipsis}/> }
+    <MenuItem on.click={sharing.copy_ranking()}>"Copy as text"</MenuItem>
+    <MenuItem on.click={sharing.download_ranking()}>"Download as CSV"</MenuItem>
+    <MenuItem on.click={@shows_keys = true}>"Show the keys"</MenuItem>
+    <MenuItem on.click={start_over()}>"Start a new list"</MenuItem>
+  </Menu>
   if @shows_keys {
     <dialog.Dialog aria-label="Keys" on.close={@shows_keys = false}>
       <h2>"Keys"</h2>
