@@ -1,6 +1,6 @@
 import test_tabs { css, open_tab }
 import ../steps {
-  answers_listed, asked, copy_text, download_rows, pick, places, start_with, unranked,
+  answers_listed, asked, copy_text, download_rows, pick, places, start_saved, start_with, unranked,
   unranked_titles,
 }
 
@@ -74,4 +74,10 @@ test "changing how many places matter starts and stops the questions" {
   expect tab.is_visible("Top 1") and tab.is_disabled("One less place") and asked(tab).is_empty()
   tab.click("One more place")
   expect asked(tab) == ["B", "C"]
+}
+
+test "a settled place is counted, though one above it is open" {
+  tab = start_saved("A B C D", "A>B B>C D>B", 3)
+  expect places(tab) == ["1 Still open", "2 Still open", "3 B", "4 C"]
+  expect tab.is_visible("1 of 3 settled") and tab.is_visible("2 left in the race for 1st")
 }
