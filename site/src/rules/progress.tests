@@ -1,4 +1,6 @@
 import ./examples { Attempt, beats, few, order_of, ties }
+import ./places { lay_out }
+import ./ranking { rank }
 
 test "the figures match a plain count" (attempts: List<Attempt>) {
   top = each(1, 3, few, few + 2)
@@ -21,10 +23,11 @@ test "the figures match a plain count" (attempts: List<Attempt>) {
     }
   }
 
-  settled = min(top, (open_places.min() else few + 1) - 1)
+  // With nothing in pencil, each top place is settled unless the board shows it open.
+  board = lay_out(rank(order, top, []).ranked, min(top, few))
   expect measure(order, top) == Progress {
-    settled_places: settled,
-    contender_count: open_places.count(place => place == settled + 1 and place <= top),
+    settled_places: min(top, few) - board.count(place => place.ideas.is_empty()),
+    contender_count: open_places.count(place => place == open_places.min() and place <= top),
     answered_pairs: given,
     inferred_pairs: known - given,
   }
