@@ -1,12 +1,13 @@
 // The figures that say how far the work has got.
 import ./order { Order }
 import ./question { contenders }
-import ./standing { standings }
+import ./standing { Standing, standings }
 
 pub data Progress {
-  // How many of the top places are certain, counting down from first place.
+  // How many of the top places are certain, including those that a tie has used up.
   settled_places: Int,
-  // How many ideas could take the place after those.
+  // The highest top place that isn't certain, and how many ideas could take it.
+  contested_place: Int?,
   contender_count: Int,
   // Every pair whose order is known is counted in one of these two.
   answered_pairs: Int,
@@ -21,13 +22,19 @@ pub fn measure(order: Order, top: Int) -> Progress {
   known_pairs = all.sum(it => order.size - 1 - (it.worst - it.best)) / 2
   answered_pairs = order.answers.count(it => not it.is_inherited)
   Progress {
-    settled_places: if racing.first() is some(first) {
-      first.best - 1
-    } else {
-      min(top, Int(order.size))
-    },
+    settled_places: count_settled_places(all, top),
+    contested_place: racing.first()?.best,
     contender_count: racing.size,
     answered_pairs,
     inferred_pairs: known_pairs - answered_pairs,
   }
+}
+
+// Equal ideas use up a place each, which may take some of them past the top.
+fn count_settled_places(all: [Standing], top: Int) -> Int {
+  settled = all.filter(it => it.is_settled())
+  settled.count(it => {
+    equals_above = settled.count(other => other.best == it.best and other.idea < it.idea)
+    it.best + equals_above <= top
+  })
 }

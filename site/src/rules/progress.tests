@@ -27,6 +27,7 @@ test "the figures match a plain count" (attempts: List<Attempt>) {
   board = lay_out(rank(order, top, []).ranked, min(top, few))
   expect measure(order, top) == Progress {
     settled_places: min(top, few) - board.count(place => place.ideas.is_empty()),
+    contested_place: open_places.filter(place => place <= top).min(),
     contender_count: open_places.count(place => place == open_places.min() and place <= top),
     answered_pairs: given,
     inferred_pairs: known - given,
@@ -36,6 +37,11 @@ test "the figures match a plain count" (attempts: List<Attempt>) {
 test "a finished list has as many places settled as it has, or as matter" {
   order = order_of(3, [ties(2, 0), beats(0, 1)])
   (top, settled_places) = each((1, 1), (3, 3), (9, 3))
-  expect measure(order, top)
-    == Progress { settled_places, contender_count: 0, answered_pairs: 2, inferred_pairs: 1 }
+  expect measure(order, top) == Progress {
+    settled_places,
+    contested_place: none,
+    contender_count: 0,
+    answered_pairs: 2,
+    inferred_pairs: 1,
+  }
 }

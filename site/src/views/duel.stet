@@ -40,8 +40,10 @@ pub view Duel(pair: Question) {
 view Race() {
   live count = session.figures.contender_count
 
+  place = session.figures.contested_place else return
+
   <div class="race">
-    <p>"{@count} left in the race for {ordinal(session.figures.settled_places + 1)}"</p>
+    <p>"{@count} left in the race for {ordinal(place)}"</p>
     <span class="runners" aria-hidden="true">
       for _ in 0..@count { <i></i> }
     </span>
