@@ -110,3 +110,12 @@ test "the keys can't undo the idea whose sheet is open, or answer behind it" {
   tab.click("Close")
   expect tab.texts(css("[role=tab]")) == ["Unranked (1)", "Answers (1)"]
 }
+
+test "an order that was kept from a removed idea isn't given as her own answer" {
+  tab = start_saved("A B C", "A>B B>C", 3)
+  open_idea(tab, "B")
+  tab.click("Remove this idea")
+  open_idea(tab, "A")
+  compare_with(tab, "C")
+  expect tab.texts(css(".why li p")) == ["A comes before (through a removed idea) C"]
+}
