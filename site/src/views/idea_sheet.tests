@@ -119,3 +119,18 @@ test "an order that was kept from a removed idea isn't given as her own answer" 
   compare_with(tab, "C")
   expect tab.texts(css(".why li p")) == ["A comes before (through a removed idea) C"]
 }
+
+test "wherever answers are listed, they read as they do in the table" {
+  tab = start_saved("A B C D", each("A>B B>C C>D", "A=B B=C C>D"), 3)
+  open_idea(tab, "B")
+  tab.click("Remove this idea")
+  listed = answers_listed(tab).sorted()
+  open_idea(tab, "C")
+  expect tab.texts(css(".own li p")).sorted() == listed
+  tab.click("Close")
+  open_idea(tab, "A")
+  compare_with(tab, "D")
+  expect tab.texts(css(".why li p")) == listed
+  tab.click("It should be the other way round")
+  expect tab.texts(css("li:not(.new) > .said")) == listed
+}
