@@ -4,6 +4,7 @@ import extra/data_table
 import ../session
 import ../words { verb }
 import ./answer_menu { AnswerMenu }
+import ./answer_words { InheritedMark }
 
 data Row { number: Size, first: Text, verdict: Text, second: Text }
 Row is fields.Fields
@@ -30,7 +31,7 @@ pub view Answers() {
         "actions" => <AnswerMenu given={given}/>
         "verdict" => {
           <span class="muted">{row.verdict}</span>
-          if given.is_inherited { <small class="muted">" (through a removed idea)"</small> }
+          <InheritedMark given={given}/>
         }
         else => "{@table.cell_text(row, field)}"
       }

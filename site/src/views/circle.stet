@@ -4,7 +4,8 @@ import widgets/dialog
 import ../rules/answer { Answer }
 import ../rules/revision { Revision }
 import ../session
-import ../words { sentence, verb }
+import ../words { sentence }
+import ./answer_words { AnswerWords }
 import ./ring { Ring }
 
 pub view CircleDialog(revision: Revision) {
@@ -42,7 +43,7 @@ view Choices(links: [Answer], is_another: Bool) {
         >
           <b class="count">"{i + 1}"</b>
           <p class="said">
-            <b>{session.titles[link.first]}</b>" {verb(link)} "<b>{session.titles[link.second]}</b>
+            <AnswerWords given={link}/>
             if i == 0 { <small>"Your new answer"</small> }
           </p>
           <button

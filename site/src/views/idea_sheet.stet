@@ -8,8 +8,9 @@ import ../rules/chain { shortest_chain }
 import ../rules/paste { is_same_title, tidy }
 import ../rules/standing { standings }
 import ../session
-import ../words { place_range, sentence, verb }
+import ../words { place_range, sentence }
 import ./answer_menu { AnswerMenu }
+import ./answer_words { AnswerWords }
 
 pub view IdeaSheet(idea: Size) {
   live standing = standings(session.known)[idea]
@@ -97,9 +98,7 @@ view AnswerList(answers: [Answer]) {
   <ul>
     for i, given in answers key i {
       <li>
-        <p>
-          <b>{session.titles[given.first]}</b>" {verb(given)} "<b>{session.titles[given.second]}</b>
-        </p>
+        <p><AnswerWords given={given}/></p>
         <AnswerMenu given={given}/>
       </li>
     }
