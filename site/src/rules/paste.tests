@@ -21,3 +21,8 @@ test "a line of invisible characters is blank too" {
 test "no title is ever blank" (text: Text) {
   expect read_list(text, []).titles.all(title => not title.is_blank())
 }
+
+test "an unusual space or an invisible mark doesn't make another idea" {
+  pasted = read_list("Dark mode\nDark\u{202f}mode\nDark mode\u{200b}\n\u{200e}", [])
+  expect pasted == Pasted { titles: ["Dark mode"], repeat_count: 2 }
+}
