@@ -41,7 +41,7 @@ test "disagreeing with an order that was worked out shows its circle" {
 test "an idea can be renamed, but not to a blank or to another's title" {
   tab = start_saved("A B", "B>A", 2)
   open_idea(tab, "A")
-  tab.type("Title", each("  ", "\u{200d}"))
+  tab.type("Title", each("  ", "\u{200d}", "\u{200e}"))
   expect tab.is_disabled("Rename")
   tab.type("Title", " b")
   expect tab.is_disabled("Rename") and tab.is_visible("Another idea has that title.")
