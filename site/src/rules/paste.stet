@@ -5,36 +5,42 @@ pub data Pasted { titles: List<Text> = [], repeat_count: Int = 0 }
 
 // Leaves out blank lines, and any title that's in `existing` or on an earlier line.
 pub fn read_list(text: Str, existing: [Text]) -> Pasted {
-  var seen = Set.of(existing.map(title => unicode.name_key(title))), pasted = Pasted {}
+  var seen = Set.of(existing.map(title => key_of(title))), pasted = Pasted {}
   for line in text.lines() {
     title = without_checkbox(without_bullet(tidy(line)))
     if title.is_blank() { continue }
-    if seen.add(unicode.name_key(title)) {
-      pasted.titles.push(title)
-    } else {
-      pasted.repeat_count += 1
-    }
+    if seen.add(key_of(title)) { pasted.titles.push(title) } else { pasted.repeat_count += 1 }
   }
 
   pasted
 }
 
-pub fn is_same_title(a: Str, b: Str) -> Bool { unicode.name_key(a) == unicode.name_key(b) }
+pub fn is_same_title(a: Str, b: Str) -> Bool { key_of(a) == key_of(b) }
 
-// Each run of spaces or tabs becomes one space, as it would look on the page.
+fn key_of(title: Str) -> Text { unicode.name_key(visible_part(tidy(title))) }
+
+// Each run of spaces of any kind becomes one space. A title with nothing to see comes out empty.
 pub fn tidy(title: Str) -> Text {
-  unicode.trim(title)
-    .replace("\t", " ")
-    .replace("\u{a0}", " ")
-    .split(' ')
-    .list()
-    .filter(word => not word.is_empty())
+  unicode
+    .split_where(unicode.trim(title), c => c.is_space())
+    .filter(word => not unicode.trim_where(word, unicode.is_default_ignorable).is_empty())
     .join(" ")
+}
+
+// Tag characters are kept, since they say which flag an emoji is.
+fn visible_part(text: Str) -> Text {
+  var visible = ""
+  for c in text.chars {
+    is_tag = c is '\u{e0020}'..='\u{e007f}'
+    if is_tag or not unicode.is_default_ignorable(c) { visible.push_char(c) }
+  }
+
+  visible
 }
 
 fn without_bullet(line: Str) -> Text {
   (word, rest) = line.cut(' ')
-  if is_bullet(word) { rest else "" } else { line }
+  if is_bullet(visible_part(word)) { rest else "" } else { line }
 }
 
 fn is_bullet(word: Str) -> Bool {
