@@ -53,3 +53,8 @@ test "emoji keep their invisible parts, which tell some flags apart" {
   titles: List<Text> = [england, wales, "👩\u{200d}💻 ❤\u{fe0f}"]
   expect read_list(titles.join("\n"), []).titles == titles
 }
+
+test "the bullets and checkboxes that editors copy are taken off too" {
+  mark = each("- [X] ", "·\t", "\u{f0b7}\t", "◦ ", "▪ ", "● ", "○ ", "■ ", "☐ ", "☑ ", "☒ ")
+  expect read_list("{mark}Search", []).titles == ["Search"]
+}
