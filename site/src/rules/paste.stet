@@ -1,6 +1,9 @@
 // Reads a pasted list, which has one idea on each line.
 import unicode
 
+// The last is the bullet of the Symbol font, which word processors use.
+const bullets = "-*•–·◦▪●○■☐☑☒\u{f0b7}"
+
 pub data Pasted { titles: List<Text> = [], repeat_count: Int = 0 }
 
 // Leaves out blank lines, and any title that's in `existing` or on an earlier line.
@@ -44,11 +47,14 @@ fn without_bullet(line: Str) -> Text {
 }
 
 fn is_bullet(word: Str) -> Bool {
-  if word is "-" | "*" | "•" | "–" { return true }
+  if word.char_count() == 1 and bullets.contains(word) { return true }
   number = word.strip_suffix(".") else word.strip_suffix(")") else return false
   number.size <= 3 and number.parse_digits(10) is not none
 }
 
 fn without_checkbox(line: Str) -> Text {
-  (line.strip_prefix("[ ]") else line.strip_prefix("[x]") else line).trim()
+  (line.strip_prefix("[ ]")
+    else line.strip_prefix("[x]")
+    else line.strip_prefix("[X]")
+    else line).trim()
 }
