@@ -96,3 +96,15 @@ test "a circle is put away if another tab changes the answers" {
   change_answer(open_tab("/"), "“C” comes before “B”", "Put “B” first")
   expect links(tab).is_empty() and places(tab) == ["1 A", "2 B", "3 C"]
 }
+
+test "a circle's drawing is in view however long it is, and wherever its list is scrolled to" {
+  size = each(3, 15, 60)
+  titles = List.filled_by(Size(size), i => "#{(i + 1).zero_pad(2)}")
+  chain = List.filled_by(Size(size - 1), i => "{titles[i]}>{titles[i + 1]}")
+  last = titles[size - 1]
+  tab = start_saved(titles.join(" "), "{chain.join(" ")} #01>{last}", 1)
+  change_answer(tab, "“#01” comes before “{last}”", "Put “{last}” first")
+  if each(false, true) { tab.hover(css(".choices li:last-child")) }
+  (ring, frame) = (tab.bounding_box(css(".ring")), tab.bounding_box(css("dialog")))
+  expect frame.y <= ring.y and ring.y + ring.height <= frame.y + frame.height
+}
