@@ -1,4 +1,5 @@
-.ring { position: relative; width: 100%; max-width: 23rem; margin-inline: auto; aspect-ratio: 1 }
+/* It stays in view beside a list of links that has to be scrolled. */
+.ring { position: sticky; top: 0; align-self: start; width: 100%; max-width: 23rem; margin-inline: auto; aspect-ratio: 1 }
 svg { display: block; width: 100%; height: 100% }
 
 .arc { color: var(--muted-foreground); transition: opacity 0.15s }
