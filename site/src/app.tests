@@ -48,3 +48,9 @@ test "random clicking never panics, or shows an idea twice" {
     expect Set.of(shown).size == shown.size
   }
 }
+
+test "the paper fills a window that's taller than the page" {
+  tab = start_with("A B", 1)
+  tab.resize(1280, 1400)
+  expect tab.bounding_box(css("body")).height >= 1400.0
+}
