@@ -16,7 +16,7 @@
   --gold: #f2bd45;
 }
 
-body { background: var(--paper) }
+body { min-height: 100dvh; background: var(--paper) }
 dialog { background: var(--sheet) }
 h1, h2, h3, p { margin: 0 }
 h1, h2 { font-family: var(--font-heading); letter-spacing: -0.015em }
