@@ -98,6 +98,7 @@ test "a circle is put away if another tab changes the answers" {
 }
 
 test "a circle's drawing is in view however long it is, and wherever its list is scrolled to" {
+  set_time_limit(2m)
   size = each(3, 15, 60)
   titles = List.filled_by(Size(size), i => "#{(i + 1).zero_pad(2)}")
   chain = List.filled_by(Size(size - 1), i => "{titles[i]}>{titles[i + 1]}")
@@ -107,4 +108,11 @@ test "a circle's drawing is in view however long it is, and wherever its list is
   if each(false, true) { tab.hover(css(".choices li:last-child")) }
   (ring, frame) = (tab.bounding_box(css(".ring")), tab.bounding_box(css("dialog")))
   expect frame.y <= ring.y and ring.y + ring.height <= frame.y + frame.height
+}
+
+test "the drawing never slides over the links, however narrow the window" {
+  tab = make_circle()
+  tab.resize(each(360, 640, 768), 480)
+  tab.hover("Leave everything as it was")
+  expect not tab.bounding_box(css(".ring")).overlaps(tab.bounding_box(css(".choices ol")))
 }

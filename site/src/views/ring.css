@@ -1,5 +1,4 @@
-/* It stays in view beside a list of links that has to be scrolled. */
-.ring { position: sticky; top: 0; align-self: start; width: 100%; max-width: 23rem; margin-inline: auto; aspect-ratio: 1 }
+.ring { position: relative; width: 100%; max-width: 23rem; margin-inline: auto; aspect-ratio: 1 }
 svg { display: block; width: 100%; height: 100% }
 
 .arc { color: var(--muted-foreground); transition: opacity 0.15s }
@@ -30,4 +29,9 @@ text { fill: currentColor; font-size: 4px; font-weight: 700; text-anchor: middle
   padding-inline: 0.2rem;
   font: 600 0.88rem/1.2 var(--font-heading);
   text-align: center;
+}
+
+/* Where it's beside the list of links, it stays in view as that's scrolled. */
+@media (width >= 48rem) {
+  .ring { position: sticky; top: 0; align-self: start }
 }
