@@ -53,8 +53,9 @@ fn is_bullet(word: Str) -> Bool {
 }
 
 fn without_checkbox(line: Str) -> Text {
-  (line.strip_prefix("[ ]")
-    else line.strip_prefix("[x]")
-    else line.strip_prefix("[X]")
-    else line).trim()
+  for box in ["[ ]", "[x]", "[X]"] {
+    if line.strip_prefix(box) is some(rest) { return tidy(rest) }
+  }
+
+  line
 }

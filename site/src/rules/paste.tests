@@ -41,7 +41,7 @@ test "every kind of space reads as one space" {
 
 test "no invisible character makes a title, or tells two apart" {
   for c in characters(unicode.is_default_ignorable) {
-    pasted = read_list("Dark mode\n{c}Da{c}rk {c} mode {c}\n{c} {c}\n{c}- Dark mode", [])
+    pasted = read_list("Dark mode\n{c}Da{c}rk {c} mode {c}\n{c} {c}\n{c}- Dark mode\n[ ]{c}", [])
     expect pasted == Pasted { titles: ["Dark mode"], repeat_count: 2 }
     expect is_same_title("Dark mode{c}", "Dark mode")
   }
