@@ -16,7 +16,9 @@ You can add ideas at any time, and they're slotted into the order. So that this 
 
 You can change or withdraw any answer under **Answers**. Open an idea to see which answers put it where it is, and to overrule, rename or remove it. If a change makes a circle, the page draws the circle and asks which link to drop.
 
-The list is saved in the browser, and shared by its tabs. Undo goes back as far as the last reload or change in another tab, up to 300 steps.
+The list is saved in the browser, where it outlasts a crash, and is shared by its tabs. A change is refused, with a message, if another tab has changed the list since this one showed it, or since it asked whether to erase it. Undo goes back as far as the last reload or change in another tab, up to 300 steps.
+
+Ideas that you've typed but not yet added outlast a reload, and go when the tab is closed. A new title is kept only once you press Rename.
 
     stet run --watch    # serves the page, and needs Node 22.15 or later
     stet test           # runs the tests
@@ -39,15 +41,16 @@ The claims are in site/src/rules/, and hold for every list and any answers. They
 
 **A change loses nothing that it isn't about.** It's proved that adding ideas loses no idea or answer, and that an answer, a revision, a new title or a new number of places changes only its own part of the list. After a removal, the other ideas keep their titles, the answers among them, and just the order that they had. What's saved, or kept for Undo, holds the whole list and is never refused when it's opened again. Writing it as JSON and storing it are only tested. (backlog.stet, removal.stet)
 
-It's also proved that nothing calls `session.erase` until the person has said yes. That proof, and the one that the board is laid out from a well-numbered list, rest on Stet's experimental model of a page. (app.stet, places.stet)
+It's also proved that nothing calls `session.erase` until the person has said yes to a question. That it's the right question, and that no other code wipes the list, is only tested. The proof about erasing, and the one that the board is laid out from a well-numbered list, rest on Stet's experimental model of a page. (app.stet, places.stet)
 
 ### What's checked as it runs
 
-A change is stopped if it names an idea that isn't there, takes the list past 300 ideas, or answers a question about a pair that's already known. A save is refused if it has a circle, too many ideas, or names an idea that's missing.
+A change is stopped if it names an idea that isn't there, takes the list past 300 ideas, answers a question about a pair that's already known, starts a list over one that has ideas, or would replace a list that the person hasn't seen. A save is refused if it has a circle, too many ideas, or names an idea that's missing.
 
 ### What's only tested
 
 - All that the page draws, copies, downloads and stores, and that each control calls the right rule with the right values. That includes Undo, giving up a revision, and sharing between tabs. session.tests plays generated sessions, and checks the board, the unranked list, the question, each circle and the CSV against the answers that the page lists.
+- That every kind of change outlasts a crash. saving.tests imitates one, by taking back what was stored.
 - That a circle, or a chain that explains an order, is the shortest one.
 - How few questions are asked.
 - That a list saved by an earlier version still opens. One from the first version starts with nothing pencilled in.
@@ -60,11 +63,13 @@ A change is stopped if it names an idea that isn't there, takes the list past 30
 - **A pencilled idea has the best place that it could take.** A new idea that has beaten it pushes it down at once, though that one may itself be unranked for a few more questions. A revised answer can move it too.
 - **"Added since" counts from the latest addition at which the idea's place was certain.** If you settle A, B and C, add and settle D, add E, and then withdraw the order of C and D, both are unranked.
 - **The pencil comes back whenever its conditions hold again,** such as when you withdraw an answer about the new idea, answer a withdrawn pair again, or ask for more places.
+- **A place that was certain in a short list is pencilled in like any other.** If you add five ideas to a list of one, and that one loses its first question, it's 2nd and may fall to 6th.
 - **Below the top,** an idea is ranked only while its place is certain.
 - **Equal ideas share a place,** as in 1, 2, 2, 4, and a tie for the last top place keeps them all. What's equal to equal is equal, so a tie can be part of a circle.
 - **A revision is all or nothing.** If it makes several circles, they're shown in turn. Dropping the new answer, or giving up, brings back the old answer and any links dropped on the way.
-- **Removing an idea keeps what it taught.** If A came before it and it came before B, then "A comes before B" is kept, and can be changed like any answer.
-- **A repeated title is left out,** whatever its case or spacing.
+- **Removing an idea keeps what it taught.** If A came before it and it came before B, then "A comes before B" is kept. Unless that follows from other answers, it's listed as "through a removed idea", and can be changed like any answer.
+- **A repeated title is left out,** whatever its case, spacing or invisible marks.
+- **The second click of a double click answers nothing.** Any quick clicks after that do.
 
 ## The code
 
