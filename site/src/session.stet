@@ -28,6 +28,7 @@ live spare = storage.slot(
   shows_notice: false,
   on.outside_change: recover(),
 )
+
 var has_changed_since_opening = false
 
 // Ideas that have been typed in this tab, and aren't in the list yet.
@@ -61,7 +62,10 @@ pub live top_places = min(Int(@top), Int(@titles.size))
 pub fn set_typed(text: Text) { @draft.set(text) }
 
 pub fn start(new_titles: [Text], places: Top) {
-  if not @titles.is_empty() { panic("only `erase` may wipe a list, since that's asked about") }
+  if not @titles.is_empty() {
+    panic("only `erase` may wipe a list, since that's asked about")
+  }
+
   var fresh = Backlog()
   fresh.add_ideas(new_titles)
   fresh.set_top(places)

@@ -93,9 +93,7 @@ pub fn crash_after(tab: BrowserTab, steps: fn()) {
   steps()
   rescued = stored_in(tab, :unsent)
   for i, area in areas {
-    for key in tab.stored_keys(area) {
-      tab.store(area, key, on_disk[i].get(key), is_heard: false)
-    }
+    for key in tab.stored_keys(area) { tab.store(area, key, on_disk[i].get(key), is_heard: false) }
   }
 
   tab.reload()
