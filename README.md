@@ -20,6 +20,21 @@ The list is saved in the browser, where it outlasts a crash, and is shared by it
 
 Ideas that you've typed but not yet added outlast a reload, and go when the tab is closed. A new title is kept only once you press Rename.
 
+### What fits in the release
+
+An idea may have a **size**, from 1 to 999 points. Set or clear it on the idea's sheet, or end a pasted line with a tab or "|" and then the size. A repeated title adds no idea, but its size replaces the earlier one, so estimates can be pasted over a ranked list, even a full one. A paste with no new idea pencils nothing in.
+
+The release may have a **capacity**, from 1 to 99,999 points. In a finished ranking, an idea fits when its size, with those of all the ideas before it or equal to it, comes to no more than that. While there's a capacity, each idea has one mark, which gives it no place:
+
+- **No size,** or **Too big** if its size alone exceeds the capacity. These are passed over: they take no room and block nothing.
+- **Fits** if it fits however the ranking is finished, **Won't fit** if it never does, and otherwise **May fit**.
+
+The top places are settled first. The questions then go on for as long as some idea may fit. Each includes one that may, and none that's passed over.
+
+Sizes and the capacity are saved, shared and undone like any other change, and a paste is one change. Each copied line ends with its size and mark in brackets, and the CSV has them in its Size and Release columns.
+
+### Running it
+
     stet run --watch    # serves the page, and needs Node 22.15 or later
     stet test           # runs the tests
     stet prove          # proves the claims
@@ -70,6 +85,16 @@ A change is stopped if it names an idea that isn't there, takes the list past 30
 - **Removing an idea keeps what it taught.** If A came before it and it came before B, then "A comes before B" is kept. Unless that follows from other answers, it's listed as "through a removed idea", and can be changed like any answer.
 - **A repeated title is left out,** whatever its case, spacing or invisible marks.
 - **The second click of a double click answers nothing.** Any quick clicks after that do.
+
+The owner has accepted those. These came with sizes and the capacity:
+
+- **A pasted line with a size and no title is left out,** like a blank line. A spreadsheet's row of totals is one.
+- **Only the last tab or "|" counts,** so "A | 3 | 5" is "A | 3" with 5 points. Empty cells after a size count as spaces.
+- **A title that was saved as "Dark mode | 5" stays a title,** and so does one that's typed as a new title.
+- **A paste that would change nothing can't be added,** as when all its sizes are already there.
+- **A size or a capacity is kept once you press Set or Enter.** A blank field clears it, and "1,200" reads as 1200.
+- **Starting a new list clears the capacity.**
+- **An idea that won't fit can still be asked about,** against one that may, since it could push that one out.
 
 ## The code
 
