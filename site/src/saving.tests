@@ -1,6 +1,8 @@
 // What's been saved outlasts other tabs, and a crash.
 import test_tabs { BrowserTab, css, open_tab }
-import ./steps { add_idea, answers_listed, asked, change_answer, crash_after, pick, start_with }
+import ./steps {
+  add_idea, answers_listed, asked, change_answer, copy_text, crash_after, pick, places, start_with,
+}
 
 with test_tabs
 
@@ -97,4 +99,33 @@ test "another tab's spare copy that's heard late doesn't take back a newer answe
   pick(tab, "C")
   watcher.store(:unsent, "spare", earlier)
   expect asked(watcher) == ["A", "C"] and asked(tab) == ["A", "C"] and tab.is_enabled("Undo")
+}
+
+// The saved text, and all that's expected of it, were taken from the page before it had sizes.
+test "a list that was saved before there were sizes opens as it did, from the spare copy too" {
+  answers = [(0, 1), (0, 2), (1, 2), (4, 3)].map(
+    ((a, b)) => `{"first":` + "{a}" + `,"second":` + "{b}" + `,"is_tie":false,"is_inherited":false}`
+  )
+  saved = `{"titles":["A","B","C","D | 5","E"],"answers":[`
+    + answers.join(",")
+    + `],"top":3,"certainties":[{"idea":0,"among":3},{"idea":1,"among":3},{"idea":2,"among":3}]}`
+  tab = open_tab("/")
+  if each(true, false) {
+    tab.store(:local, "backlog", saved)
+  } else {
+    tab.store(:unsent, "spare", saved)
+  }
+
+  tab.reload()
+  expect places(tab) == ["1 A may fall to 3rd", "2 B may fall to 4th", "3 C may fall to 5th"]
+  expect asked(tab) == ["A", "E"] and tab.is_visible("Answers (4)")
+  expect copy_text(tab) == """
+    1. A (may fall to 3rd)
+    2. B (may fall to 4th)
+    3. C (may fall to 5th)
+
+    Unranked
+    - E (1st–4th)
+    - D | 5 (2nd–5th)
+    """
 }

@@ -1,9 +1,10 @@
-// Everything that the page keeps: the ideas, the answers, how many top places matter, and whose
-// places were certain when ideas were added.
+// Everything that the page keeps: the ideas and their sizes, the answers, how many top places
+// matter, the release's capacity, and whose places were certain when ideas were added.
 import json { Json }
 import ./answer { Answer, is_possible }
 import ./certainty { Certainty, after_adding, after_removing, are_carried_over }
 import ./order { Order, can_be_finished }
+import ./points { Capacity, Points }
 import ./removal { former, keeps_answers, keeps_order, without_idea }
 import ./standing { is_known_against_all }
 
@@ -17,8 +18,11 @@ pub type Backlog {
   pub readonly order: Order,
   pub readonly top: Top,
   pub readonly certainties: List<Certainty> = [],
+  pub readonly sizes: List<Points?> = [],
+  pub readonly capacity: Capacity? = none,
 }
   claim @titles.size == @order.size and @titles.size <= max_ideas
+  claim @sizes.size == @titles.size
   claim every it in @certainties { it.among <= @titles.size }
 
 pub fn Backlog.new() -> Backlog { Backlog { titles: [], order: Order(0), top: 5 } }
@@ -27,6 +31,23 @@ pub fn Backlog.set_top(edit self, top: Top) {
   claim identical(self, Backlog { ..old self, top })
 
   @top = top
+}
+
+pub fn Backlog.set_capacity(edit self, capacity: Capacity?) {
+  claim identical(self, Backlog { ..old self, capacity })
+
+  @capacity = capacity
+}
+
+pub fn Backlog.set_size(edit self, idea: Size, points: Points?) {
+  require idea < @titles.size
+  claim every at, it in @sizes {
+    it == if at == idea { points } else { (old @sizes)[at] }
+  }
+
+  claim identical(self, Backlog { ..old self, sizes: @sizes })
+
+  @sizes[idea] = points
 }
 
 pub fn Backlog.rename(edit self, idea: Size, title: Str) {
@@ -60,8 +81,13 @@ pub fn Backlog.add_ideas(edit self, titles: [Text]) {
 
   // Adding ideas loses no idea and no answer.
   claim @titles == old @titles + titles and @order.answers == (old @order).answers
-  claim @top == old @top
+  claim @top == old @top and @capacity == old @capacity
   claim never panics
+
+  // The new ideas have no size, and the others keep theirs.
+  claim every at, it in @sizes {
+    if at < old @sizes.size { it == (old @sizes)[at] } else { it is none }
+  }
 
   // It remembers just the places that are certain now, and what it already had about other ideas.
   claim every it: Certainty {
@@ -76,6 +102,7 @@ pub fn Backlog.add_ideas(edit self, titles: [Text]) {
   proof can_be_finished(@order, @titles.size + titles.size)
   @certainties = after_adding(@certainties, @order)
   @titles.extend(titles)
+  @sizes.grow_by(titles.size, none)
   @order = Order.from_answers(@titles.size, @order.answers) else panic("new ideas made a circle")
 }
 
@@ -83,9 +110,10 @@ pub fn Backlog.remove_idea(edit self, idea: Size) {
   require idea < @titles.size
   claim never panics
 
-  // The other ideas keep their titles, their order, their answers and their certainties.
-  claim @titles.size == old @titles.size - 1 and @top == old @top
+  // The other ideas keep their titles, sizes, order, answers and certainties.
+  claim @titles.size == old @titles.size - 1 and @top == old @top and @capacity == old @capacity
   claim every at, title in @titles { title == (old @titles)[former(at, idea)] }
+  claim every at, points in @sizes { points == (old @sizes)[former(at, idea)] }
   claim keeps_order(@order, old @order, idea)
   claim keeps_answers(@order.answers, (old @order).answers, idea)
   claim are_carried_over(@certainties, old @certainties, idea)
@@ -100,6 +128,7 @@ pub fn Backlog.remove_idea(edit self, idea: Size) {
   }
 
   _ = @titles.remove(idea)
+  _ = @sizes.remove(idea)
   @order = without_idea(@order, idea)
   @certainties = after_removing(@certainties, idea)
 }
@@ -110,20 +139,40 @@ pub data Snapshot is Json {
   answers: List<Answer>,
   top: Top,
   certainties: List<Certainty> = [],
+  // This is empty in a list that was saved before ideas had sizes.
+  sizes: List<Points?> = [],
+  capacity: Capacity? = none,
 }
 
 pub fn Backlog.snapshot(self) -> Snapshot {
   claim result.titles == @titles and result.answers == @order.answers
   claim result.top == @top and result.certainties == @certainties
+  claim result.sizes == @sizes and result.capacity == @capacity
 
-  Snapshot { titles: @titles, answers: @order.answers, top: @top, certainties: @certainties }
+  Snapshot {
+    titles: @titles,
+    answers: @order.answers,
+    top: @top,
+    certainties: @certainties,
+    sizes: @sizes,
+    capacity: @capacity,
+  }
 }
 
 // Returns none for a snapshot that no backlog could have made, such as one with a circle.
 pub fn Snapshot.restore(self) -> Backlog? {
-  claim if result is some(backlog) { backlog.snapshot() == self }
+  claim if result is some(backlog) {
+    backlog.snapshot() == Snapshot { ..self, sizes: backlog.sizes }
+      and if @sizes.is_empty() {
+        every it in backlog.sizes { it is none }
+      } else {
+        backlog.sizes == @sizes
+      }
+  }
+
   claim every places: List<Int> {
     if @titles.size <= max_ideas
+        and (@sizes.is_empty() or @sizes.size == @titles.size)
         and is_possible(places, @titles.size, @answers)
         and every it in @certainties { it.among <= @titles.size } {
       result is not none
@@ -131,11 +180,15 @@ pub fn Snapshot.restore(self) -> Backlog? {
   }
 
   if @titles.size > max_ideas or @certainties.any(it => it.among > @titles.size) { return none }
+  sizes: List<Points?> = if @sizes.is_empty() { List.filled(@titles.size, none) } else { @sizes }
+  if sizes.size != @titles.size { return none }
   Backlog {
     titles: @titles,
     order: try Order.from_answers(@titles.size, @answers),
     top: @top,
     certainties: @certainties,
+    sizes,
+    capacity: @capacity,
   }
 }
 

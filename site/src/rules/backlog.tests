@@ -51,5 +51,32 @@ test "a list that was saved with ties, bridges and certainties opens with them a
   expect backlog.titles == ["A", "B", "C", "D"] and backlog.top == 2
   expect backlog.order.answers == [ties(2, 0), Answer { first: 0, second: 1, is_inherited: true }]
   expect backlog.certainties == [Certainty { idea: 2, among: 3 }]
-  expect json.encode(backlog) == saved
+  expect json.encode(backlog) == saved.replace(`3}]}`, `3}],"sizes":[null,null,null,null]}`)
+}
+
+test "a size stays with its idea through an addition, a removal, a new title and a save" {
+  var backlog = Backlog()
+  backlog.add_ideas(["Search", "Export", "Themes"])
+  backlog.set_size(0, 3)
+  backlog.set_size(2, 999)
+  backlog.set_capacity(99_999)
+  backlog.add_ideas(["Sharing"])
+  backlog.remove_idea(0)
+  backlog.rename(1, "Colors")
+  expect backlog.sizes == [none, 999, none] and backlog.capacity == 99_999
+  expect json.try_decode<Backlog>(json.encode(backlog)) == backlog
+}
+
+test "saved sizes are refused unless there's one for each idea, and so are points out of range" {
+  (fields, is_sound) = each(
+    (`"sizes":[1,null],"capacity":1`, true),
+    (`"sizes":[1]`, false),
+    (`"sizes":[1,2,3]`, false),
+    (`"sizes":[0,1]`, false),
+    (`"sizes":[1000,1]`, false),
+    (`"capacity":0`, false),
+    (`"capacity":100000`, false),
+  )
+  saved = `{"titles":["A","B"],"answers":[],"top":1,` + fields + `}`
+  expect (json.try_decode<Backlog>(saved) is not none) == is_sound
 }
