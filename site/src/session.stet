@@ -5,6 +5,7 @@ import widgets/toasts
 import ./rules/answer { Answer }
 import ./rules/backlog { Backlog, Snapshot, Top }
 import ./rules/places { lay_out }
+import ./rules/points { Points }
 import ./rules/progress { measure }
 import ./rules/question { next_question }
 import ./rules/ranking { rank }
@@ -46,6 +47,7 @@ pub var opened: Size? = none
 pub live on_screen = @saved.value.snapshot()
 pub live typed = @draft.value
 pub live titles = @saved.value.titles
+pub live sizes = @saved.value.sizes
 pub live known = @saved.value.order
 pub live top = @saved.value.top
 pub live lists = rank(@known, @top, @saved.value.certainties)
@@ -92,6 +94,8 @@ pub fn open_idea(idea: Size) { @opened = idea }
 pub fn close_idea() { @opened = none }
 
 pub fn rename(idea: Size, title: Str) { change((edit it) => it.rename(idea, title)) }
+
+pub fn set_size(idea: Size, points: Points?) { change((edit it) => it.set_size(idea, points)) }
 
 pub fn remove_idea(idea: Size) {
   title = copy @titles[idea]

@@ -71,6 +71,13 @@ pub fn add_idea(tab: BrowserTab, title: Str) {
   tab.click("Add to the list")
 }
 
+pub fn set_size(tab: BrowserTab, title: Str, points: Str) {
+  tab.click(css(".title", text: title))
+  tab.type("Size in points", points)
+  tab.click("Set the size")
+  tab.click("Close")
+}
+
 pub fn copy_text(tab: BrowserTab) -> Text? {
   tab.click("More")
   tab.click("Copy as text")

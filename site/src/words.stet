@@ -1,4 +1,4 @@
-// How places and answers are written.
+// How places, points and answers are written.
 import ./rules/answer { Answer }
 import ./rules/standing { Standing }
 
@@ -9,6 +9,8 @@ pub fn verb(it: Answer) -> Text {
 pub fn sentence(it: Answer, titles: [Text]) -> Text {
   "“{titles[it.first]}” {verb(it)} “{titles[it.second]}”"
 }
+
+pub fn in_points(count: Int) -> Text { count.with_noun("point", "points") }
 
 pub fn ordinal(place: Int) -> Text {
   ending = match place % 10 {

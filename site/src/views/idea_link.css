@@ -9,3 +9,6 @@
   cursor: pointer;
 }
 .title:hover { text-decoration: underline }
+
+.entry { display: flex; flex-wrap: wrap; align-items: baseline; gap: 0.1rem 0.5rem }
+.size { color: var(--muted-foreground); font-size: 0.8rem; font-weight: 400; white-space: nowrap }

@@ -1,8 +1,12 @@
 import ../session
+import ../words { in_points }
 
-// An idea's title, which opens its sheet.
+// An idea's title, which opens its sheet, and then its size.
 pub view IdeaLink(idea: Size) {
-  <button class="plain title" aria-haspopup="dialog" on.click={session.open_idea(idea)}>
-    {session.titles[idea]}
-  </button>
+  <div class="entry">
+    <button class="plain title" aria-haspopup="dialog" on.click={session.open_idea(idea)}>
+      {session.titles[idea]}
+    </button>
+    if session.sizes[idea] is some(points) { <span class="size">{in_points(points)}</span> }
+  </div>
 }

@@ -1,4 +1,4 @@
-// All about one idea: where it stands and why, with ways to rename it, move it or remove it.
+// All about one idea: where it stands and why, with ways to size, rename, move or remove it.
 import icons { Icon }
 import unicode
 import widgets/combobox { Combobox }
@@ -6,11 +6,13 @@ import widgets/dialog
 import ../rules/answer { Answer }
 import ../rules/chain { shortest_chain }
 import ../rules/paste { is_same_title, tidy }
+import ../rules/points { Points, max_points }
 import ../rules/standing { standings }
 import ../session
 import ../words { place_range, sentence }
 import ./answer_menu { AnswerMenu }
 import ./answer_words { AnswerWords }
+import ./points_field { PointsForm }
 
 pub view IdeaSheet(idea: Size) {
   live standing = standings(session.known)[idea]
@@ -36,6 +38,13 @@ pub view IdeaSheet(idea: Size) {
           <Icon name={icons.x}/>
         </button>
       </header>
+      <PointsForm
+        label="Size in points"
+        noun="size"
+        kept={session.sizes[idea]}
+        most={max_points}
+        on.save={session.set_size(idea, value.map(it => Points(it)))}
+      />
       <Comparison idea={idea}/>
       <div class="own">
         <h3>"Your answers about it"</h3>
