@@ -4,6 +4,7 @@ import extra/undo
 import widgets/toasts
 import ./rules/answer { Answer }
 import ./rules/backlog { Backlog, Snapshot, Top }
+import ./rules/paste { Pasted }
 import ./rules/places { lay_out }
 import ./rules/points { Points }
 import ./rules/progress { measure }
@@ -63,13 +64,13 @@ pub live top_places = min(Int(@top), Int(@titles.size))
 
 pub fn set_typed(text: Text) { @draft.set(text) }
 
-pub fn start(new_titles: [Text], places: Top) {
+pub fn start(pasted: Pasted, places: Top) {
   if not @titles.is_empty() {
     panic("only `erase` may wipe a list, since that's asked about")
   }
 
   var fresh = Backlog()
-  fresh.add_ideas(new_titles)
+  fresh.paste(pasted)
   fresh.set_top(places)
   if not save(fresh, copy @on_screen) { return }
   @history.clear()
@@ -83,9 +84,15 @@ pub fn erase(asked_about: Snapshot) {
   if save(empty, asked_about) { @history.clear() }
 }
 
-pub fn add_ideas(new_titles: [Text]) {
-  if not change((edit it) => it.add_ideas(new_titles)) { return }
-  toasts.show("Added {new_titles.size.with_noun("idea", "ideas")}. Your answers all still stand.")
+pub fn paste(pasted: Pasted) {
+  done = match (pasted.titles.size, pasted.count_resized(@sizes)) {
+    (added, 0) => "Added {added.with_noun("idea")}"
+    (0, resized) => "Changed {resized.with_noun("size")}"
+    (added, resized) => "Added {added.with_noun("idea")} and changed {resized.with_noun("size")}"
+  }
+
+  if not change((edit it) => it.paste(pasted)) { return }
+  toasts.show("{done}. Your answers all still stand.")
   @draft.set("")
 }
 

@@ -38,6 +38,9 @@ pub fn unranked(tab: BrowserTab) -> List<Text> {
   tab.texts(css(".running li, .out li")).map(on_one_line)
 }
 
+// Every idea, ranked or not, in order of title, as in "A 3 points".
+pub fn entries(tab: BrowserTab) -> List<Text> { tab.texts(css(".entry")).map(on_one_line).sorted() }
+
 pub fn asked(tab: BrowserTab) -> List<Text> { tab.texts(css(".pick .idea")) }
 
 // Picks each of these ideas in turn, as in "B C B".

@@ -4,6 +4,7 @@ import json { Json }
 import ./answer { Answer, is_possible }
 import ./certainty { Certainty, after_adding, after_removing, are_carried_over }
 import ./order { Order, can_be_finished }
+import ./paste { Pasted }
 import ./points { Capacity, Points }
 import ./removal { former, keeps_answers, keeps_order, without_idea }
 import ./standing { is_known_against_all }
@@ -104,6 +105,25 @@ pub fn Backlog.add_ideas(edit self, titles: [Text]) {
   @titles.extend(titles)
   @sizes.grow_by(titles.size, none)
   @order = Order.from_answers(@titles.size, @order.answers) else panic("new ideas made a circle")
+}
+
+pub fn Backlog.paste(edit self, pasted: Pasted) {
+  require @titles.size + pasted.titles.size <= max_ideas
+  claim @titles == old @titles + pasted.titles and @order.answers == (old @order).answers
+  claim @top == old @top and @capacity == old @capacity
+
+  // An idea has the size that was pasted for it, and otherwise any that it had.
+  claim every at, it in @sizes {
+    if pasted.sizes.get(at) is some(points) {
+      it == points
+    } else if at < old @sizes.size { it == (old @sizes)[at] } else { it is none }
+  }
+
+  // A paste with no new idea doesn't count as adding ideas, so it pencils nothing in.
+  claim if pasted.titles.is_empty() { identical(self, Backlog { ..old self, sizes: @sizes }) }
+
+  if not pasted.titles.is_empty() { @add_ideas(pasted.titles) }
+  for idea, points in pasted.sizes { @set_size(idea, points) }
 }
 
 pub fn Backlog.remove_idea(edit self, idea: Size) {

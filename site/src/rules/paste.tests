@@ -58,3 +58,40 @@ test "the bullets and checkboxes that editors copy are taken off too" {
   mark = each("- [X] ", "·\t", "\u{f0b7}\t", "◦ ", "▪ ", "● ", "○ ", "■ ", "☐ ", "☑ ", "☒ ")
   expect read_list("{mark}Search", []).titles == ["Search"]
 }
+
+test "a size comes after the last tab or bar, spaces aside" {
+  (line, title) = each(
+    ("Dark mode | 5", "Dark mode"),
+    ("Dark mode\t5\r\n", "Dark mode"),
+    ("- [ ] Dark mode|5", "Dark mode"),
+    ("Dark mode \t\u{a0}5 \t\t\u{200b}", "Dark mode"),
+    ("Café\t\t5", "Café"),
+    ("12\tDark mode\t5", "12 Dark mode"),
+    ("A | 3 | 5", "A | 3"),
+  )
+  pasted = read_list(line, [])
+  expect pasted.titles == [title] and pasted.sizes.get(0) == 5
+}
+
+test "any other line is all title" {
+  line = each(
+    "Windows 11",
+    "E | 0",
+    "F | 2.5",
+    "G | 1000",
+    "H | -1",
+    "I |",
+    "J | 3 days",
+    "K | 3 |",
+    "5",
+  )
+  expect read_list(line, []) == Pasted { titles: [line] }
+}
+
+test "a size with no title is left out" { expect read_list("\t50\n| 5\n- | 5", []) == Pasted {} }
+
+test "a repeat's size replaces the earlier one, and a repeat with none leaves it" {
+  pasted = read_list("C | 1\nb | 2\nc | 3\nC\nA | 4", ["A", "B"])
+  expect pasted.titles == ["C"] and [0, 1, 2].map(idea => pasted.sizes[idea]) == [4, 2, 3]
+  expect pasted.count_resized([4, none]) == 1
+}

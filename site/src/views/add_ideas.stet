@@ -7,11 +7,12 @@ import ./list_field { ListField }
 pub view AddIdeasDialog(on.close) {
   live pasted = read_list(session.typed, session.titles)
   live room = max_ideas - session.titles.size
-  live is_ready = 1 <= @pasted.titles.size <= @room
+  live has_news = not @pasted.titles.is_empty() or @pasted.count_resized(session.sizes) > 0
+  live is_ready = @has_news and @pasted.titles.size <= @room
 
   fn add() {
     if not @is_ready { return }
-    session.add_ideas(copy @pasted.titles)
+    session.paste(copy @pasted)
     on.close()
   }
 

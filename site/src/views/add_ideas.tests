@@ -1,7 +1,7 @@
 import test_tabs { BrowserTab, css }
 import ../steps {
-  add_idea, asked, change_answer, copy_text, download_rows, pick, places, start_saved, start_with,
-  unranked, unranked_titles,
+  add_idea, asked, change_answer, copy_text, download_rows, entries, pick, places, start_saved,
+  start_with, unranked, unranked_titles,
 }
 
 with test_tabs
@@ -120,4 +120,34 @@ test "the ideas that are already there count toward the limit" {
   tab.paste("New ideas", List.filled_by(299, i => "Idea {i}").join("\n"))
   expect tab.is_visible("That's 1 too many. A list holds 300 ideas.")
   expect tab.is_disabled("Add to the list")
+}
+
+test "a paste adds ideas and changes sizes, says so, and takes one Undo" {
+  tab = start_with("A|3 B|5 C", 1)
+  tab.click("Add ideas")
+  tab.type("New ideas", "a | 3\nb")
+  expect tab.is_visible("0 ideas, leaving out 2 repeats") and tab.is_disabled("Add to the list")
+  tab.type("New ideas", "a | 3\nb | 1\nD\t4\nE")
+  expect tab.is_visible("2 ideas (1 with a size), 1 size to change, leaving out 1 repeat")
+  tab.click("Add to the list")
+  expect tab.is_visible("Added 2 ideas and changed 1 size. Your answers all still stand.")
+  expect entries(tab) == ["A 3 points", "B 1 point", "C", "D 4 points", "E"]
+  tab.click("Undo")
+  expect entries(tab) == ["A 3 points", "B 5 points", "C"] and tab.is_disabled("Undo")
+}
+
+test "a paste with no new idea doesn't count as adding ideas" {
+  tab = add_to_settled_list()
+  pick(tab, "B C")
+  add_idea(tab, "d | 2")
+  change_answer(tab, "“C” comes before “D”", "Withdraw this answer")
+  expect places(tab) == ["1 A", "2 B", "3 C may fall to 4th"]
+}
+
+test "sizes can be pasted over a full list" {
+  set_time_limit(2m)
+  tab = start_with(List.filled_by(300, i => "#{i}").join(" "), 1)
+  add_idea(tab, "#299\t8")
+  expect tab.is_visible("Changed 1 size. Your answers all still stand.")
+  expect unranked(tab).last() == "#299 8 points 1st–300th"
 }

@@ -9,7 +9,7 @@ pub view ListField(label: Str, pasted: Pasted, room: Int) {
       {label}
       <textarea
         autofocus
-        placeholder={"Dark mode\nWork offline\nCalendar sync"}
+        placeholder={"Dark mode | 5\nWork offline | 13\nCalendar sync"}
         value={session.typed}
         on.input={session.set_typed(value)}
       ></textarea>
@@ -26,10 +26,16 @@ fn describe(pasted: Pasted, room: Int) -> Text {
     return "That's {count - room} too many. A list holds {max_ideas} ideas."
   }
 
-  ideas = count.with_noun("idea", "ideas")
-  if pasted.repeat_count > 0 {
-    return "{ideas}, leaving out {pasted.repeat_count.with_noun("repeat", "repeats")}"
+  if count == 0 and pasted.repeat_count == 0 {
+    return "One idea on each line, with any size after a tab or “|”. Bullets and numbering are taken off."
   }
 
-  if count == 0 { "One idea on each line. Bullets and numbers are taken off." } else { ideas }
+  sized = pasted.sizes.count((idea, _) => idea >= session.titles.size)
+  resized = pasted.count_resized(session.sizes)
+  left_out = pasted.repeat_count - resized
+  var found = count.with_noun("idea")
+  if sized > 0 { found.add(" ({sized} with a size)") }
+  if resized > 0 { found.add(", {resized.with_noun("size")} to change") }
+  if left_out > 0 { found.add(", leaving out {left_out.with_noun("repeat")}") }
+  found
 }

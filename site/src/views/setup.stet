@@ -38,7 +38,7 @@ view ListForm() {
   live count = @pasted.titles.size
   live is_ready = 2 <= @count <= max_ideas and @top is not none
 
-  <form class="sheet" on.submit={if @is_ready { session.start(@pasted.titles, @top else return) }}>
+  <form class="sheet" on.submit={if @is_ready { session.start(@pasted, @top else return) }}>
     if session.is_unreadable {
       <p class="alert warning">"The list that was saved here couldn't be read."</p>
     }
