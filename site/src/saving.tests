@@ -1,7 +1,8 @@
 // What's been saved outlasts other tabs, and a crash.
 import test_tabs { BrowserTab, css, open_tab }
 import ./steps {
-  add_idea, answers_listed, asked, change_answer, copy_text, crash_after, pick, places, start_with,
+  add_idea, answers_listed, asked, change_answer, copy_text, crash_after, pick, places,
+  set_capacity, start_with,
 }
 
 with test_tabs
@@ -18,7 +19,7 @@ fn start_work() -> BrowserTab {
 }
 
 fn make_each_change(tab: BrowserTab) {
-  match each(0..6) {
+  match each(0..7) {
     0 => pick(tab, "D")
     1 => add_idea(tab, "E")
     2 => change_answer(tab, "“A” comes before “B”", each("Put “B” first", "Withdraw this answer"))
@@ -28,6 +29,7 @@ fn make_each_change(tab: BrowserTab) {
       tab.type("Title", "Z")
       tab.click(each("Rename", "Remove this idea"))
     }
+    5 => if each(true, false) { add_idea(tab, "A | 3") } else { set_capacity(tab, "10") }
     else => {
       tab.click("More")
       tab.click("Start a new list")

@@ -6,10 +6,11 @@ import ./rules/answer { Answer }
 import ./rules/backlog { Backlog, Snapshot, Top }
 import ./rules/paste { Pasted }
 import ./rules/places { lay_out }
-import ./rules/points { Points }
+import ./rules/points { Capacity, Points }
 import ./rules/progress { measure }
 import ./rules/question { next_question }
 import ./rules/ranking { rank }
+import ./rules/release { plan }
 import ./rules/revision { Revision }
 import ./words { sentence }
 
@@ -51,6 +52,8 @@ pub live titles = @saved.value.titles
 pub live sizes = @saved.value.sizes
 pub live known = @saved.value.order
 pub live top = @saved.value.top
+pub live capacity = @saved.value.capacity
+pub live planned = @capacity.map(it => plan(@known, @sizes, it))
 pub live lists = rank(@known, @top, @saved.value.certainties)
 pub live board = lay_out(@lists.ranked, @top_places)
 pub live pair = next_question(@known, @top)
@@ -64,7 +67,7 @@ pub live top_places = min(Int(@top), Int(@titles.size))
 
 pub fn set_typed(text: Text) { @draft.set(text) }
 
-pub fn start(pasted: Pasted, places: Top) {
+pub fn start(pasted: Pasted, places: Top, points: Capacity?) {
   if not @titles.is_empty() {
     panic("only `erase` may wipe a list, since that's asked about")
   }
@@ -72,6 +75,7 @@ pub fn start(pasted: Pasted, places: Top) {
   var fresh = Backlog()
   fresh.paste(pasted)
   fresh.set_top(places)
+  fresh.set_capacity(points)
   if not save(fresh, copy @on_screen) { return }
   @history.clear()
   @draft.set("")
@@ -111,6 +115,8 @@ pub fn remove_idea(idea: Size) {
 }
 
 pub fn set_top(places: Top) { change((edit it) => it.set_top(places)) }
+
+pub fn set_capacity(points: Capacity?) { change((edit it) => it.set_capacity(points)) }
 
 pub fn choose(choice: Choice) {
   asked = copy (@pair else return)

@@ -5,10 +5,11 @@ import test_tabs { BrowserTab, TabStorageArea, css, open_tab }
 import ./rules/answer { Answer }
 import ./rules/backlog { Snapshot, Top }
 
-pub fn start_with(list: Str, top: Int) -> BrowserTab {
+pub fn start_with(list: Str, top: Int, capacity: Str = "") -> BrowserTab {
   tab = open_tab("/")
   tab.type("Paste your ideas", list.replace(" ", "\n"))
   tab.type("How many top places matter?", "{top}")
+  if not capacity.is_empty() { tab.type("Release capacity", capacity) }
   tab.click("Start comparing")
   tab
 }
@@ -48,6 +49,11 @@ pub fn pick(tab: BrowserTab, titles: Str) {
   for title in titles.split(' ') { tab.click(css(".pick .idea", text: title)) }
 }
 
+// Answers by the order of the titles, until the questions stop.
+pub fn answer_in_order(tab: BrowserTab) {
+  while asked(tab) is [left, right] { tab.click(css(if left < right { ".pick.left" } else { ".pick.right" })) }
+}
+
 pub fn places(tab: BrowserTab) -> List<Text> { tab.texts(css(".place")).map(on_one_line) }
 
 pub fn on_one_line(text: Str) -> Text { text.replace("\n", " ") }
@@ -79,6 +85,11 @@ pub fn set_size(tab: BrowserTab, title: Str, points: Str) {
   tab.type("Size in points", points)
   tab.click("Set the size")
   tab.click("Close")
+}
+
+pub fn set_capacity(tab: BrowserTab, points: Str) {
+  tab.type("Release capacity", points)
+  tab.click("Set the capacity")
 }
 
 pub fn copy_text(tab: BrowserTab) -> Text? {

@@ -6,7 +6,7 @@ pub fn is_refused(typed: Str, most: Int) -> Bool {
 }
 
 // The children go beside the field.
-pub view PointsField(label: Str, edit typed: Text, most: Int, children: view()) {
+pub view PointsField(label: Str, edit typed: Text, most: Int, children: view() = view() {}) {
   <div class="points-field">
     <label>
       {label}

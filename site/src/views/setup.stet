@@ -2,9 +2,11 @@
 import icons { Icon }
 import ../rules/backlog { Top, max_ideas }
 import ../rules/paste { read_list }
+import ../rules/points { Capacity, max_capacity, read_points }
 import ../rules/question { estimate_questions }
 import ../session
 import ./list_field { ListField }
+import ./points_field { PointsField, field_text, is_refused }
 
 const sample: Str = embed "../sample.txt"
 
@@ -34,11 +36,17 @@ view Pitch() {
 
 view ListForm() {
   var top: Top? = session.top
+  var typed_capacity = field_text(session.capacity)
+  live capacity = read_points(@typed_capacity, max_capacity).map(it => Capacity(it))
   live pasted = read_list(session.typed, [])
   live count = @pasted.titles.size
-  live is_ready = 2 <= @count <= max_ideas and @top is not none
+  live is_ready =
+    2 <= @count <= max_ideas and @top is not none and not is_refused(@typed_capacity, max_capacity)
 
-  <form class="sheet" on.submit={if @is_ready { session.start(@pasted, @top else return) }}>
+  <form
+    class="sheet"
+    on.submit={if @is_ready { session.start(@pasted, @top else return, @capacity) }}
+  >
     if session.is_unreadable {
       <p class="alert warning">"The list that was saved here couldn't be read."</p>
     }
@@ -53,6 +61,8 @@ view ListForm() {
       <input type="number" min="1" max={max_ideas} value={edit @top}/>
     </label>
     <p class="forecast muted">{forecast(@count, @top)}</p>
+    <PointsField label="Release capacity" typed={edit @typed_capacity} most={max_capacity}/>
+    <p class="muted">"In points, if you want to see what fits. That may take more questions."</p>
     <footer>
       <button class="primary" disabled={not @is_ready}>
         "Start comparing"<Icon name={icons.arrow_right}/>

@@ -8,7 +8,7 @@ main {
   padding-top: 1.5rem;
 }
 .stage { grid-area: stage }
-.ranking { grid-area: board }
+.results { grid-area: board; display: grid; grid-template-columns: minmax(0, 1fr); gap: 1.25rem }
 .details { grid-area: details }
 
 @media (width < 58rem) {

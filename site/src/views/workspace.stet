@@ -6,6 +6,7 @@ import ./details { Details }
 import ./duel { Duel }
 import ./finish { Finish }
 import ./idea_sheet { IdeaSheet }
+import ./release_panel { ReleasePanel }
 import ./toolbar { Toolbar }
 
 pub view Workspace() {
@@ -15,7 +16,10 @@ pub view Workspace() {
       <div class="stage">
         if session.pair is some(pair) { <Duel pair={pair}/> } else { <Finish/> }
       </div>
-      <section class="sheet ranking" aria-label="Ranking"><Board/></section>
+      <div class="results">
+        <ReleasePanel/>
+        <section class="sheet" aria-label="Ranking"><Board/></section>
+      </div>
       <section class="sheet details"><Details/></section>
     </main>
     if session.opened is some(idea) { <IdeaSheet key={idea} idea={idea}/> }

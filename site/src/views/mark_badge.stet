@@ -1,0 +1,3 @@
+import ../rules/release { Mark }
+
+pub view MarkBadge(mark: Mark) { <span class="mark {mark.name}">{mark.label}</span> }

@@ -1,0 +1,33 @@
+// The release's capacity, and how much of it is taken.
+import ../rules/points { Capacity, max_capacity }
+import ../rules/release { Mark, Release }
+import ../session
+import ../words { in_points }
+import ./mark_badge { MarkBadge }
+import ./points_field { PointsForm }
+
+pub view ReleasePanel() {
+  <section class="sheet release" aria-label="Release">
+    if session.planned is some(release) { <Totals release={release}/> }
+    <PointsForm
+      label="Release capacity"
+      noun="capacity"
+      kept={session.capacity}
+      most={max_capacity}
+      on.save={session.set_capacity(value.map(it => Capacity(it)))}
+    />
+  </section>
+}
+
+view Totals(release: Release) {
+  <header>
+    <h2>"Release"</h2>
+    <p class="total">"{release.points.with_commas()} of {in_points(release.capacity)}"</p>
+  </header>
+  <progress aria-label="Points that fit" max={release.capacity} value={release.points}></progress>
+  <dl class="tally">
+    for mark in Mark.all {
+      <div><dt><MarkBadge mark={mark}/></dt><dd>"{release.count(mark)}"</dd></div>
+    }
+  </dl>
+}

@@ -1,0 +1,85 @@
+import test_tabs { BrowserTab, css, open_tab }
+import ../steps {
+  answer_in_order, asked, entries, on_one_line, pick, places, set_capacity, set_size, start_with,
+  unranked_titles,
+}
+
+with test_tabs
+
+fn total(tab: BrowserTab) -> Text { tab.texts(css(".total")).join("") }
+
+fn tally(tab: BrowserTab) -> Text { tab.texts(css(".tally div")).map(on_one_line).join(", ") }
+
+// The titles that have this mark, as in "A B".
+fn marked(tab: BrowserTab, mark: Str) -> Text {
+  entries(tab).filter(it => it.ends_with(" {mark}")).map(it => "{it.cut(' ').0}").join(" ")
+}
+
+test "with no capacity, pasted sizes show and nothing has a mark" {
+  tab = open_tab("/")
+  tab.type("Paste your ideas", "A | 3\nB\t5\n- C|8\nWindows 11\nE | 0\nF | 2.5\na | 4")
+  tab.click("Start comparing")
+  expect entries(tab)
+    == ["A 4 points", "B 5 points", "C 8 points", "E | 0", "F | 2.5", "Windows 11"]
+  expect total(tab) == "" and tab.count(css(".mark")) == 0
+}
+
+test "anything but a capacity is refused, at the start and later" {
+  (is_started, typed) = (each(false, true), each("0", "100000", "-5", "2.5", "lots"))
+  tab = open_tab("/")
+  tab.type("Paste your ideas", "A\nB")
+  if is_started { tab.click("Start comparing") }
+  tab.type("Release capacity", typed)
+  tab.press("enter")
+  expect tab.is_visible("Use a whole number from 1 to 99,999.") and total(tab) == ""
+  expect tab.is_disabled(if is_started { "Set the capacity" } else { "Start comparing" })
+}
+
+test "the marks follow each answer" {
+  tab = start_with("A|3 B|5 C|8 D|2", 1, capacity: "10")
+  pick(tab, "A C")
+  expect marked(tab, "May fit") == "A B C D" and total(tab) == "0 of 10 points"
+  pick(tab, "A")
+  expect places(tab) == ["1 A 3 points Fits"] and total(tab) == "3 of 10 points"
+  expect marked(tab, "May fit") == "B" and marked(tab, "Won't fit") == "C D"
+  expect tally(tab) == "Fits 1, May fit 1, Won't fit 2, Too big 0, No size 0"
+}
+
+test "ideas that are too big or have no size are passed over, and a mark gives no place" {
+  tab = start_with("A|20 B C|4 D|6", 4, capacity: "10")
+  marks: List<Text> = ["A 20 points Too big", "B No size", "C 4 points Fits", "D 6 points Fits"]
+  expect entries(tab) == marks and unranked_titles(tab).size == 4
+  expect tally(tab) == "Fits 2, May fit 0, Won't fit 0, Too big 1, No size 1"
+  answer_in_order(tab)
+  expect entries(tab) == marks and unranked_titles(tab).is_empty()
+  set_size(tab, "B", "1")
+  expect marked(tab, "Fits") == "B C" and marked(tab, "Won't fit") == "D"
+  expect total(tab) == "5 of 10 points"
+  set_capacity(tab, "20")
+  expect marked(tab, "Fits") == "A" and marked(tab, "Won't fit") == "B C D"
+}
+
+test "the capacity is saved, shared and undone, and its field follows" {
+  tab = start_with("A|999 B|5", 1)
+  other = open_tab("/")
+  set_capacity(tab, "99,999")
+  expect total(other) == "1,004 of 99,999 points" and other.value("Release capacity") == "99999"
+  tab.click("Clear the capacity")
+  expect entries(other) == ["A 999 points", "B 5 points"] and tab.value("Release capacity") == ""
+  tab.click("Undo")
+  expect tab.value("Release capacity") == "99999"
+  tab.reload()
+  expect marked(tab, "Fits") == "A B"
+}
+
+test "keys in the capacity's field answer nothing" {
+  tab = start_with("A B", 1)
+  tab.press_in("Release capacity", each("left", "right", "="))
+  expect asked(tab) == ["A", "B"]
+}
+
+test "a new list starts with no capacity" {
+  tab = start_with("A B", 1, capacity: "10")
+  for control in ["More", "Start a new list", "Erase"] { tab.click(control) }
+  expect tab.value("Release capacity") == ""
+}
