@@ -4,11 +4,11 @@ import extra/undo
 import widgets/toasts
 import ./rules/answer { Answer }
 import ./rules/backlog { Backlog, Snapshot, Top }
+import ./rules/deciding { question_to_ask }
 import ./rules/paste { Pasted }
 import ./rules/places { lay_out }
 import ./rules/points { Capacity, Points }
 import ./rules/progress { measure }
-import ./rules/question { next_question }
 import ./rules/ranking { rank }
 import ./rules/release { plan }
 import ./rules/revision { Revision }
@@ -54,9 +54,10 @@ pub live known = @saved.value.order
 pub live top = @saved.value.top
 pub live capacity = @saved.value.capacity
 pub live planned = @capacity.map(it => plan(@known, @sizes, it))
+pub live undecided_count = @planned?.count(:may_fit) else 0
 pub live lists = rank(@known, @top, @saved.value.certainties)
 pub live board = lay_out(@lists.ranked, @top_places)
-pub live pair = next_question(@known, @top)
+pub live pair = question_to_ask(@known, @top, @sizes, @capacity)
 pub live figures = measure(@known, @top)
 pub live is_unreadable = @saved.is_unreadable
 pub live can_undo = @history.can_undo()

@@ -1,5 +1,6 @@
 // How places, points and answers are written.
 import ./rules/answer { Answer }
+import ./rules/release { Release }
 import ./rules/standing { Standing }
 
 pub fn verb(it: Answer) -> Text {
@@ -11,6 +12,8 @@ pub fn sentence(it: Answer, titles: [Text]) -> Text {
 }
 
 pub fn in_points(count: Int) -> Text { count.with_noun("point", "points") }
+
+pub fn points_used(it: Release) -> Text { "{it.points.with_commas()} of {in_points(it.capacity)}" }
 
 pub fn ordinal(place: Int) -> Text {
   ending = match place % 10 {

@@ -1,6 +1,8 @@
 // Short ways for the rules' tests to write answers and orders.
+import random
 import ./answer { Answer }
 import ./order { Order }
+import ./question { Question }
 
 pub const few = 7
 
@@ -28,4 +30,17 @@ pub fn order_from(attempts: [Attempt]) -> Order {
   }
 
   order
+}
+
+// Answers as someone would whose mind is made up. The lower an idea's number, the sooner it comes.
+pub fn answer_by(truth: [Int], pair: Question) -> Answer {
+  (left, right) = (pair.left, pair.right)
+  if truth[left] == truth[right] { return ties(left, right) }
+  if truth[left] < truth[right] { beats(left, right) } else { beats(right, left) }
+}
+
+pub fn shuffled(size: Size, seed: u64) -> List<Int> {
+  var truth = List.filled_by(size, i => 2 * Int(i)), rng = random.new(seed)
+  rng.shuffle(edit truth)
+  truth
 }

@@ -29,7 +29,7 @@ pub fn next_question(order: Order, top: Int) -> Question? {
   // Like meets like: the challenger and its rival are the two that have beaten the fewest.
   challenger = try open_ideas(all, top).min_by(it => (it.best, -it.worst))
   strangers = all.filter(it => not order.knows(challenger.idea, it.idea))
-  opponent = choose_opponent(order, challenger, strangers, top)
+  opponent = choose_opponent(all, challenger, strangers, top, (a, b) => order.leads(a, b))
 
   // All that's before the best of the strangers is before the challenger too.
   prove if every it in strangers { opponent.best <= it.best } {
@@ -62,29 +62,28 @@ fn open_ideas(all: [Standing], top: Int) -> List<Standing> {
 // Usually that's another contender. But if that one heads a long line of ideas that are already in
 // order, the challenger goes straight to where it's likely to belong in the line. So a new idea
 // first meets the last of the top, and if it wins, finds its place by halving.
-fn choose_opponent(
-  order: Order,
+pub fn choose_opponent(
+  all: [Standing],
   challenger: Standing,
   strangers: [Standing],
   top: Int,
+  leads: fn(Size, Size) -> Bool,
 ) -> Standing {
   proved require not strangers.is_empty()
   claim strangers.has(result)
   claim result.best <= top or every it in strangers { result.best <= it.best }
 
   rival = strangers.min_by(it => (it.best, -it.worst)) else panic("there's no rival")
-  camp = strangers.filter(it => order.leads(rival.idea, it.idea))
-  var line =
-    camp.filter(it => it.best <= top and camp.all(other => order.knows(it.idea, other.idea)))
+  camp = strangers.filter(it => leads(rival.idea, it.idea))
+  var line = camp.filter(
+    it => it.best <= top
+      and camp.all(other => leads(it.idea, other.idea) or leads(other.idea, it.idea))
+  )
   line.sort_by(it => it.best)
 
-  depth = (camp.size - 1) / (1 + count_led_only_by(order, challenger.idea, rival.idea))
+  followers = all.count(it => leads(challenger.idea, it.idea) and not leads(rival.idea, it.idea))
+  depth = (camp.size - 1) / (1 + followers)
   line.get(min(depth, line.size - 1)) else rival
-}
-
-// How many ideas `leader` is ahead of or level with, and `rival` isn't.
-fn count_led_only_by(order: Order, leader: Size, rival: Size) -> Size {
-  order.ideas().count(idea => order.leads(leader, idea) and not order.leads(rival, idea))
 }
 
 // Roughly how many questions a new list takes, if none of its ideas are equal.

@@ -1,13 +1,4 @@
-import random
-import ./answer { Answer }
-import ./examples { Attempt, beats, few, order_from, order_of, ties }
-
-// Answers as someone would whose mind is made up. The lower an idea's number, the sooner it comes.
-fn answer_by(truth: [Int], pair: Question) -> Answer {
-  (left, right) = (pair.left, pair.right)
-  if truth[left] == truth[right] { return ties(left, right) }
-  if truth[left] < truth[right] { beats(left, right) } else { beats(right, left) }
-}
+import ./examples { Attempt, answer_by, beats, few, order_from, order_of, shuffled }
 
 // Returns the number of questions.
 fn answer_all(edit order: Order, truth: [Int], top: Int) -> Int {
@@ -22,12 +13,6 @@ fn answer_all(edit order: Order, truth: [Int], top: Int) -> Int {
   }
 
   order.answers.size - before
-}
-
-fn shuffled(size: Size, seed: u64) -> List<Int> {
-  var truth = List.filled_by(size, i => 2 * Int(i)), rng = random.new(seed)
-  rng.shuffle(edit truth)
-  truth
 }
 
 fn questions_for(truth: [Int], top: Int) -> Int {

@@ -3,6 +3,7 @@ header { display: flex; justify-content: space-between; align-items: center; gap
 h2 { flex: none; font-size: 2.1rem }
 
 .race { display: grid; gap: 0.3rem; justify-items: end; color: var(--muted-foreground); font-size: 0.85rem }
+.race b { color: var(--right) }
 /* The height is fixed, so that the cards stay under the pointer as the dots run out. */
 .runners { display: flex; flex-wrap: wrap; justify-content: end; align-content: start; gap: 3px; max-width: 267px; height: 15px; overflow: hidden }
 .runners i { width: 6px; height: 6px; border-radius: 50%; background: var(--right) }

@@ -38,12 +38,15 @@ pub view Duel(pair: Question) {
 }
 
 view Race() {
-  live count = session.figures.contender_count
-
-  place = session.figures.contested_place else return
+  live contested = session.figures.contested_place
+  live count = if @contested is none { session.undecided_count } else { session.figures.contender_count }
 
   <div class="race">
-    <p>"{@count} left in the race for {ordinal(place)}"</p>
+    if @contested is some(place) {
+      <p>"{@count} left in the race for {ordinal(place)}"</p>
+    } else {
+      <p><b>"Deciding the release:"</b>" {@count} may fit"</p>
+    }
     <span class="runners" aria-hidden="true">
       for _ in 0..@count { <i></i> }
     </span>

@@ -2,6 +2,7 @@
 import icons { Icon }
 import ../session
 import ../sharing
+import ../words { points_used }
 
 pub view Finish() {
   live winners = session.lists.ranked.filter(it => it.best == 1).map(it => session.titles[it.idea])
@@ -23,6 +24,11 @@ pub view Finish() {
         session.titles.size,
       )}
     </p>
+    if session.planned is some(release) {
+      <p>
+        "The release holds {release.count(:fits).with_noun("idea")}, with {points_used(release)}."
+      </p>
+    }
     <div class="row">
       <button class="primary" on.click={sharing.copy_ranking()}>
         <Icon name={icons.clipboard}/>"Copy the ranking"

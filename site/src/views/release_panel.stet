@@ -2,7 +2,7 @@
 import ../rules/points { Capacity, max_capacity }
 import ../rules/release { Mark, Release }
 import ../session
-import ../words { in_points }
+import ../words { points_used }
 import ./mark_badge { MarkBadge }
 import ./points_field { PointsForm }
 
@@ -22,7 +22,7 @@ pub view ReleasePanel() {
 view Totals(release: Release) {
   <header>
     <h2>"Release"</h2>
-    <p class="total">"{release.points.with_commas()} of {in_points(release.capacity)}"</p>
+    <p class="total">{points_used(release)}</p>
   </header>
   <progress aria-label="Points that fit" max={release.capacity} value={release.points}></progress>
   <dl class="tally">

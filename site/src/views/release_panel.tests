@@ -1,7 +1,7 @@
 import test_tabs { BrowserTab, css, open_tab }
 import ../steps {
-  answer_in_order, asked, entries, on_one_line, pick, places, set_capacity, set_size, start_with,
-  unranked_titles,
+  add_idea, answer_in_order, answers_listed, asked, change_answer, entries, on_one_line, pick,
+  places, set_capacity, set_size, start_with, unranked, unranked_titles,
 }
 
 with test_tabs
@@ -82,4 +82,79 @@ test "a new list starts with no capacity" {
   tab = start_with("A B", 1, capacity: "10")
   for control in ["More", "Start a new list", "Erase"] { tab.click(control) }
   expect tab.value("Release capacity") == ""
+}
+
+// A is settled in 1st and fits, and only B may fit.
+fn settle_top() -> BrowserTab {
+  tab = start_with("A|3 B|5 C|8 D|2", 1, capacity: "10")
+  pick(tab, "A C A")
+  tab
+}
+
+fn decide_release() -> BrowserTab {
+  tab = settle_top()
+  answer_in_order(tab)
+  tab
+}
+
+const decided: List<Text> = [
+  "1 A 3 points Fits",
+  "2 B 5 points Fits",
+  "3 C 8 points Won't fit",
+  "4 D 2 points Won't fit",
+]
+
+test "the questions go on past the top, and say why, until nothing may fit" {
+  tab = settle_top()
+  expect asked(tab).has("B") and tab.texts(css(".race p")) == ["Deciding the release: 1 may fit"]
+  expect tab.count(css(".finish")) == 0 and tab.texts(css(".out h3")) == ["Out of the top 1"]
+  answer_in_order(tab)
+  if each(false, true) { tab.reload() }
+  expect places(tab) == decided and total(tab) == "8 of 10 points"
+  expect tab.is_visible("The release holds 2 ideas, with 8 of 10 points.")
+}
+
+test "clearing the capacity stops those questions, and leaves the sizes" {
+  tab = settle_top()
+  tab.click("Clear the capacity")
+  expect asked(tab).is_empty() and tab.texts(css(".finish h2")) == ["A"]
+  expect entries(tab) == ["A 3 points", "B 5 points", "C 8 points", "D 2 points"]
+  expect tab.is_visible("Out of the top 1, so no longer asked about")
+}
+
+test "the marks follow a revision, and equal ideas go in together" {
+  tab = decide_release()
+  change_answer(tab, "“B” comes before “C”", "Make them equal")
+  expect marked(tab, "Fits") == "A"
+  set_capacity(tab, "15")
+  expect marked(tab, "Fits") == "A"
+  set_capacity(tab, "16")
+  expect marked(tab, "Fits") == "A B C" and marked(tab, "Won't fit") == "D"
+  expect total(tab) == "16 of 16 points"
+}
+
+test "the marks follow a removal" {
+  tab = decide_release()
+  tab.click(css(".title", text: "C"))
+  tab.click("Remove this idea")
+  expect marked(tab, "Fits") == "A B D" and total(tab) == "10 of 10 points"
+}
+
+test "the marks follow a withdrawal" {
+  tab = decide_release()
+  change_answer(tab, "“B” comes before “C”", "Withdraw this answer")
+  tab.click("Unranked (3)")
+  expect marked(tab, "May fit") == "B" and total(tab) == "3 of 10 points" and asked(tab).has("B")
+}
+
+test "the marks follow a paste, which one Undo takes back" {
+  tab = decide_release()
+  before = answers_listed(tab)
+  add_idea(tab, "b | 1\nE | 4")
+  expect entries(tab).size == 5 and answers_listed(tab) == before
+  expect places(tab) == ["1 A 3 points Fits may fall to 2nd"]
+  expect unranked(tab).has("B 1 point Fits 2nd–3rd") and total(tab) == "4 of 10 points"
+  expect marked(tab, "Won't fit") == "C D" and marked(tab, "May fit") == "E"
+  tab.click("Undo")
+  expect places(tab) == decided and total(tab) == "8 of 10 points" and asked(tab).is_empty()
 }

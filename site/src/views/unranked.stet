@@ -7,6 +7,7 @@ import ./idea_link { IdeaLink }
 pub view Unranked() {
   live all = session.lists.unranked
   live top = session.top_places
+  live so = if session.undecided_count == 0 { ", so no longer asked about" } else { "" }
 
   if @all.is_empty() { <p class="empty">"Every idea has been put in order."</p> }
   <Group
@@ -15,7 +16,7 @@ pub view Unranked() {
     class="running"
   />
   <Group
-    heading="Out of the top {@top}, so no longer asked about"
+    heading="Out of the top {@top}{@so}"
     ideas={@all.filter(it => it.best > @top)}
     class="out"
   />

@@ -1,0 +1,64 @@
+// Chooses the questions that decide the release, once the top is settled.
+//
+// The ideas that may fit hold a knockout of their own. Each drops out as soon as it's known to fit
+// or not to, so the release isn't put in order for its own sake.
+import ./order { Order }
+import ./points { Capacity, Points }
+import ./question { Question, choose_opponent, next_question }
+import ./release { plan, room_taken }
+import ./standing { Standing, standings }
+
+pub fn question_to_ask(order: Order, top: Int, sizes: [Points?], capacity: Capacity?) -> Question? {
+  require sizes.size == order.size
+
+  if next_question(order, top) is some(pair) { return pair }
+  release_question(order, sizes, try capacity)
+}
+
+fn release_question(order: Order, sizes: [Points?], capacity: Capacity) -> Question? {
+  release = plan(order, sizes, capacity)
+  open = order.ideas().filter(it => release.marks[it] == :may_fit)
+  if open.is_empty() { return none }
+
+  // If there's room for most of them, it's quicker to look for those that are left out.
+  seeks_last = 2 * (capacity - release.points) > open.sum(it => room_taken(sizes[it], capacity))
+  if open.any(it => has_stranger(order, it, open)) { return knockout(order, open, seeks_last) }
+
+  // They're all in order, so they meet the strongest idea that could still push one of them out.
+  outsider = standings(order)
+      .filter(
+        it => not release.marks[it.idea].is_passed_over and has_stranger(order, it.idea, open)
+      )
+      .min_by(it => (it.best, -it.worst))
+    else panic("an idea may fit, but nothing could push it out")
+  knockout(order, open + [outsider.idea], seeks_last)
+}
+
+fn has_stranger(order: Order, idea: Size, others: [Size]) -> Bool {
+  others.any(other => not order.knows(idea, other))
+}
+
+// Pairs these ideas as `next_question` would if there were no others. To seek the last of them, it
+// turns the order upside down.
+fn knockout(order: Order, ideas: [Size], seeks_last: Bool) -> Question {
+  field = ideas.map(idea => {
+    best = 1 + ideas.count(it => if seeks_last {
+      order.is_before(idea, it)
+    } else {
+      order.is_before(it, idea)
+    })
+
+    Standing { idea, best, worst: best + ideas.count(it => not order.knows(idea, it)) }
+  })
+
+  challenger = field.filter(it => not it.is_settled()).min_by(it => (it.best, -it.worst))
+    else panic("they're all in order")
+  strangers = field.filter(it => not order.knows(challenger.idea, it.idea))
+  opponent = choose_opponent(field, challenger, strangers, ideas.size, (a, b) => if seeks_last {
+    order.leads(b, a)
+  } else {
+    order.leads(a, b)
+  })
+
+  Question { left: min(challenger.idea, opponent.idea), right: max(challenger.idea, opponent.idea) }
+}
