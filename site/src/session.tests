@@ -86,8 +86,8 @@ fn check_download(tab: BrowserTab, ideas: [Text], answers: [Said]) {
   waiting = unranked_titles(tab)
   rows: List<Text> = ideas.map(idea => {
     (best, worst) = range_of(idea, ideas, answers)
-    if waiting.has(idea) { return "|{idea}|unranked|{best}|{worst}" }
-    "{best}|{idea}|{if worst > best { "may fall" } else { "settled" }}|{best}|{worst}"
+    if waiting.has(idea) { return "|{idea}|unranked|{best}|{worst}||" }
+    "{best}|{idea}|{if worst > best { "may fall" } else { "settled" }}|{best}|{worst}||"
   })
 
   expect download_rows(tab).sorted() == rows.sorted()

@@ -7,7 +7,8 @@ import ./session
 pub action copy_ranking() {
   skip if running
 
-  if await Clipboard.write(report.as_text(session.lists, session.titles)) {
+  text = report.as_text(session.lists, session.titles, session.sizes, session.planned)
+  if await Clipboard.write(text) {
     toasts.show("The ranking has been copied.", kind: :success)
   } else {
     toasts.show("This browser wouldn't copy it. Try the download.", kind: :error)
@@ -15,5 +16,6 @@ pub action copy_ranking() {
 }
 
 pub fn download_ranking() {
-  Files.download(File([report.as_csv(session.lists, session.titles)], "ranking.csv"))
+  text = report.as_csv(session.lists, session.titles, session.sizes, session.planned)
+  Files.download(File([text], "ranking.csv"))
 }

@@ -98,7 +98,7 @@ pub fn copy_text(tab: BrowserTab) -> Text? {
   tab.copied()
 }
 
-// The rows below the CSV's heading, as in "1|C|settled|1|1".
+// The rows below the CSV's heading, as in "1|C|settled|1|1||".
 pub fn download_rows(tab: BrowserTab) -> List<Text> {
   tab.click("More")
   tab.click("Download as CSV")

@@ -11,6 +11,8 @@ pub fn sentence(it: Answer, titles: [Text]) -> Text {
   "“{titles[it.first]}” {verb(it)} “{titles[it.second]}”"
 }
 
+pub fn number_or_blank(number: Int?) -> Text { "{number else return ""}" }
+
 pub fn in_points(count: Int) -> Text { count.with_noun("point", "points") }
 
 pub fn points_used(it: Release) -> Text { "{it.points.with_commas()} of {in_points(it.capacity)}" }

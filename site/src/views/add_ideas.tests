@@ -40,7 +40,7 @@ test "settled places stay in pencil, after a reload and in what's taken out" {
   expect copy_text(tab)
     == "1. A (may fall to 2nd)\n2. B (may fall to 3rd)\n3. C (may fall to 4th)\n\nUnranked\n- D (1st–4th)"
   expect download_rows(tab)
-    == ["1|A|may fall|1|2", "2|B|may fall|2|3", "3|C|may fall|3|4", "|D|unranked|1|4"]
+    == ["1|A|may fall|1|2||", "2|B|may fall|2|3||", "3|C|may fall|3|4||", "|D|unranked|1|4||"]
 }
 
 test "a new idea that wins opens a place, and Undo and Redo bring the pencil back" {

@@ -34,7 +34,7 @@ test "no idea has a place until it's in order with all the others" {
   expect places(tab) == ["1 C", "2 Still open", "3 Still open"]
   expect copy_text(tab) == "1. C\n\nUnranked\n- A (2nd–3rd)\n- D (2nd–4th)\n- B (3rd–4th)"
   expect download_rows(tab)
-    == ["1|C|settled|1|1", "|A|unranked|2|3", "|D|unranked|2|4", "|B|unranked|3|4"]
+    == ["1|C|settled|1|1||", "|A|unranked|2|3||", "|D|unranked|2|4||", "|B|unranked|3|4||"]
 }
 
 test "a list that the first version saved opens with its ideas and answers" {

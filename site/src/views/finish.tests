@@ -23,7 +23,7 @@ test "a tie for first names both" {
 test "a ranking that's taken out halfway says what isn't certain" {
   tab = start_saved("A B,b C", "C>A C>B,b", 3)
   expect copy_text(tab) == "1. C\n\nUnranked\n- A (2nd–3rd)\n- B,b (2nd–3rd)"
-  expect download_rows(tab) == ["1|C|settled|1|1", "|A|unranked|2|3", "|B,b|unranked|2|3"]
+  expect download_rows(tab) == ["1|C|settled|1|1||", "|A|unranked|2|3||", "|B,b|unranked|2|3||"]
 }
 
 test "starting a new list asks first" {

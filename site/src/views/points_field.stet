@@ -1,5 +1,6 @@
 // Fields for a size or a capacity. A blank one stands for none.
 import ../rules/points { read_points }
+import ../words { number_or_blank }
 
 pub fn is_refused(typed: Str, most: Int) -> Bool {
   not typed.is_blank() and read_points(typed, most) is none
@@ -29,13 +30,13 @@ pub view PointsField(label: Str, edit typed: Text, most: Int, children: view() =
 
 // Changes a value that's already kept. `noun` names it on the buttons, for a screen reader.
 pub view PointsForm(label: Str, noun: Str, kept: Int?, most: Int, on.save: Int?) {
-  var typed = field_text(kept)
+  var typed = number_or_blank(kept)
 
   // Undo or another tab may change the value.
   task follow {
     restart on kept
 
-    @typed = field_text(kept)
+    @typed = number_or_blank(kept)
   }
 
   <form on.submit={if not is_refused(@typed, most) { on.save(read_points(@typed, most)) }}>
@@ -54,5 +55,3 @@ pub view PointsForm(label: Str, noun: Str, kept: Int?, most: Int, on.save: Int?)
     </PointsField>
   </form>
 }
-
-pub fn field_text(points: Int?) -> Text { "{points else return ""}" }

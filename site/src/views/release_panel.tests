@@ -1,7 +1,7 @@
 import test_tabs { BrowserTab, css, open_tab }
 import ../steps {
-  add_idea, answer_in_order, answers_listed, asked, change_answer, entries, on_one_line, pick,
-  places, set_capacity, set_size, start_with, unranked, unranked_titles,
+  add_idea, answer_in_order, answers_listed, asked, change_answer, copy_text, download_rows,
+  entries, on_one_line, pick, places, set_capacity, set_size, start_with, unranked, unranked_titles,
 }
 
 with test_tabs
@@ -157,4 +157,36 @@ test "the marks follow a paste, which one Undo takes back" {
   expect marked(tab, "Won't fit") == "C D" and marked(tab, "May fit") == "E"
   tab.click("Undo")
   expect places(tab) == decided and total(tab) == "8 of 10 points" and asked(tab).is_empty()
+}
+
+test "the copied text and the CSV give each size and mark" {
+  tab = decide_release()
+  if each(false, true) { tab.reload() }
+  expect copy_text(tab) == """
+    1. A [3 points, Fits]
+    2. B [5 points, Fits]
+    3. C [8 points, Won't fit]
+    4. D [2 points, Won't fit]
+    """
+  expect download_rows(tab)[2] == "3|C|settled|3|3|8|Won't fit"
+  expect tab.downloads()[0].text().lines()[0].ends_with("Worst possible,Size,Release")
+}
+
+test "they give whichever of the two there is, for pencilled and unranked ideas too" {
+  tab = start_with("A|1 B", 1)
+  pick(tab, "A")
+  add_idea(tab, "C | 20")
+  expect copy_text(tab)
+    == "1. A (may fall to 2nd) [1 point]\n\nUnranked\n- C (1st–3rd) [20 points]\n- B (2nd–3rd)"
+  expect download_rows(tab) == ["1|A|may fall|1|2|1|", "|C|unranked|1|3|20|", "|B|unranked|2|3||"]
+  set_capacity(tab, "10")
+  expect copy_text(tab) == """
+    1. A (may fall to 2nd) [1 point, Fits]
+
+    Unranked
+    - C (1st–3rd) [20 points, Too big]
+    - B (2nd–3rd) [No size]
+    """
+  expect download_rows(tab)
+    == ["1|A|may fall|1|2|1|Fits", "|C|unranked|1|3|20|Too big", "|B|unranked|2|3||No size"]
 }

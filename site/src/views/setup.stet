@@ -5,8 +5,9 @@ import ../rules/paste { read_list }
 import ../rules/points { Capacity, max_capacity, read_points }
 import ../rules/question { estimate_questions }
 import ../session
+import ../words { number_or_blank }
 import ./list_field { ListField }
-import ./points_field { PointsField, field_text, is_refused }
+import ./points_field { PointsField, is_refused }
 
 const sample: Str = embed "../sample.txt"
 
@@ -36,7 +37,7 @@ view Pitch() {
 
 view ListForm() {
   var top: Top? = session.top
-  var typed_capacity = field_text(session.capacity)
+  var typed_capacity = number_or_blank(session.capacity)
   live capacity = read_points(@typed_capacity, max_capacity).map(it => Capacity(it))
   live pasted = read_list(session.typed, [])
   live count = @pasted.titles.size
