@@ -1,4 +1,5 @@
 .title {
+  flex: initial;
   justify-content: start;
   color: inherit;
   font: inherit;

@@ -12,6 +12,7 @@ import ../session
 import ../words { place_range, sentence }
 import ./answer_menu { AnswerMenu }
 import ./answer_words { AnswerWords }
+import ./mark_badge { MarkBadge }
 import ./points_field { PointsForm }
 
 pub view IdeaSheet(idea: Size) {
@@ -33,6 +34,7 @@ pub view IdeaSheet(idea: Size) {
               @standing
             )}
           </p>
+          if session.planned is some(release) { <p><MarkBadge mark={release.marks[idea]}/></p> }
         </hgroup>
         <button class="ghost icon" aria-label="Close" on.click={session.close_idea()}>
           <Icon name={icons.x}/>

@@ -190,3 +190,23 @@ test "they give whichever of the two there is, for pencilled and unranked ideas 
   expect download_rows(tab)
     == ["1|A|may fall|1|2|1|Fits", "|C|unranked|1|3|20|Too big", "|B|unranked|2|3||No size"]
 }
+
+test "an idea's sheet shows its mark, which follows its size" {
+  tab = decide_release()
+  tab.click(css(".title", text: "C"))
+  expect tab.texts(css("dialog .mark")) == ["Won't fit"]
+  tab.type("Size in points", "2")
+  tab.press("enter")
+  expect tab.texts(css("dialog .mark")) == ["Fits"]
+}
+
+test "in a narrow window, a long title wraps and the capacity's field keeps clear of its button" {
+  tab = start_with("{"Long".repeat(20)}|999 B|999", 1, capacity: "99999")
+  tab.resize(each(340, 940), 800)
+  for (left, right) in [
+    ("li:first-child .title", "li:first-child .track"),
+    (".release input", ".release button:disabled"),
+  ] {
+    expect not tab.bounding_box(css(left)).overlaps(tab.bounding_box(css(right)))
+  }
+}

@@ -2,7 +2,7 @@
 
 main {
   display: grid;
-  grid-template: "stage board" auto "details board" 1fr / minmax(0, 1fr) minmax(19rem, 34%);
+  grid-template: "stage board" auto "details board" 1fr / minmax(0, 1fr) minmax(22rem, 34%);
   gap: 1.25rem 2rem;
   align-items: start;
   padding-top: 1.5rem;
