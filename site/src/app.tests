@@ -1,6 +1,9 @@
 // Whole sessions. Each view's own tests are beside it.
 import test_tabs { css }
-import ./steps { add_idea, asked, change_answer, places, start_saved, start_with, unranked_titles }
+import ./steps {
+  add_idea, answer_in_order, asked, change_answer, entries, places, start_saved, start_with,
+  unranked_titles,
+}
 
 with test_tabs
 
@@ -23,6 +26,19 @@ test "sixty ideas are ranked, and each shows exactly once all the way" {
 
   expect places(tab)[..10] == List.filled_by(10, i => "{i + 1} #{(i + 1).zero_pad(2)}")
   expect seen.size <= 110 and tab.is_visible("Answers ({seen.size})")
+}
+
+test "a release of ten is chosen from sixty ideas within 115 questions" {
+  set_time_limit(3m)
+  lines = List.filled_by(60, i => "#{(i * 37 % 60 + 1).zero_pad(2)}|5")
+  tab = start_with(lines.join(" "), 3, capacity: "50")
+  count = answer_in_order(tab)
+  expect count <= 115
+    and places(tab)[..3] == List.filled_by(3, i => "{i + 1} #0{i + 1} 5 points Fits")
+  expect entries(tab) == List.filled_by(
+    60,
+    i => "#{(i + 1).zero_pad(2)} 5 points {if i < 10 { "Fits" } else { "Won't fit" }}",
+  )
 }
 
 test "a long title fits a phone's screen" {

@@ -49,9 +49,15 @@ pub fn pick(tab: BrowserTab, titles: Str) {
   for title in titles.split(' ') { tab.click(css(".pick .idea", text: title)) }
 }
 
-// Answers by the order of the titles, until the questions stop.
-pub fn answer_in_order(tab: BrowserTab) {
-  while asked(tab) is [left, right] { tab.click(css(if left < right { ".pick.left" } else { ".pick.right" })) }
+// Answers by the order of the titles until the questions stop, and returns how many there were.
+pub fn answer_in_order(tab: BrowserTab) -> ignorable Int {
+  var count = 0
+  while asked(tab) is [left, right] {
+    tab.click(css(if left < right { ".pick.left" } else { ".pick.right" }))
+    count += 1
+  }
+
+  count
 }
 
 pub fn places(tab: BrowserTab) -> List<Text> { tab.texts(css(".place")).map(on_one_line) }
