@@ -9,11 +9,17 @@ pub fn as_text(ranking: Ranking, titles: [Text], sizes: [Points?], release: Rele
   var text = ""
   for it in ranking.ranked {
     doubt = if it.is_settled() { "" } else { " (may fall to {ordinal(it.worst)})" }
-    text.add("{it.best}. {titles[it.idea]}{doubt}{brackets(sizes[it.idea], release?.marks[it.idea])}\n")
+    text.add(
+      "{it.best}. {titles[it.idea]}{doubt}{brackets(sizes[it.idea], release?.marks[it.idea])}\n"
+    )
   }
 
   if not ranking.unranked.is_empty() { text.add("\nUnranked\n") }
-  for it in ranking.unranked { text.add("- {titles[it.idea]} ({place_range(it)}){brackets(sizes[it.idea], release?.marks[it.idea])}\n") }
+  for it in ranking.unranked {
+    text.add(
+      "- {titles[it.idea]} ({place_range(it)}){brackets(sizes[it.idea], release?.marks[it.idea])}\n"
+    )
+  }
 
   text.trim()
 }
@@ -28,7 +34,8 @@ fn brackets(size: Points?, mark: Mark?) -> Text {
 }
 
 pub fn as_csv(ranking: Ranking, titles: [Text], sizes: [Points?], release: Release?) -> Text {
-  var sheet = csv.Writer.for_people(',', [:general, :words, :words, :general, :general, :general, :words])
+  var sheet =
+    csv.Writer.for_people(',', [:general, :words, :words, :general, :general, :general, :words])
   sheet.write_row(["Place", "Idea", "Status", "Best possible", "Worst possible", "Size", "Release"])
   for at, it in ranking.ranked + ranking.unranked {
     is_ranked = at < ranking.ranked.size

@@ -116,7 +116,11 @@ pub fn Backlog.paste(edit self, pasted: Pasted) {
   claim every at, it in @sizes {
     if pasted.sizes.get(at) is some(points) {
       it == points
-    } else if at < old @sizes.size { it == (old @sizes)[at] } else { it is none }
+    } else if at < old @sizes.size {
+      it == (old @sizes)[at]
+    } else {
+      it is none
+    }
   }
 
   // A paste with no new idea doesn't count as adding ideas, so it pencils nothing in.

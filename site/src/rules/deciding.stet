@@ -5,17 +5,49 @@
 import ./order { Order }
 import ./points { Capacity, Points }
 import ./question { Question, choose_opponent, next_question }
-import ./release { plan, room_taken }
+import ./release { Mark, plan, room_taken }
 import ./standing { Standing, standings }
 
 pub fn question_to_ask(order: Order, top: Int, sizes: [Points?], capacity: Capacity?) -> Question? {
   require sizes.size == order.size
+  claim never panics
+
+  // A pair whose order follows from the answers is never asked.
+  claim if result is some(pair) {
+    pair.left < pair.right < order.size and not order.knows(pair.left, pair.right)
+  }
+
+  // The top is settled first, by the same questions as if there were no capacity.
+  claim if capacity is none or not is_top_settled(order, top) {
+    result == next_question(order, top)
+  }
+
+  // The questions stop just when the top is settled and no idea may fit.
+  claim (result is none)
+    == (is_top_settled(order, top)
+      and if capacity is some(points) { not plan(order, sizes, points).marks.has(:may_fit) })
+
+  // Each further question includes an idea that may fit, and none that's passed over.
+  claim if is_top_settled(order, top) and capacity is some(points) and result is some(pair) {
+    helps_decide(pair, plan(order, sizes, points).marks)
+  }
 
   if next_question(order, top) is some(pair) { return pair }
   release_question(order, sizes, try capacity)
 }
 
+spec fn is_top_settled(order: Order, top: Int) -> Bool {
+  every it in standings(order) { it.best > top or it.best == it.worst }
+}
+
+spec fn helps_decide(pair: Question, marks: [Mark]) -> Bool {
+  both = [marks.get(pair.left), marks.get(pair.right)]
+  both.has(:may_fit) and not both.has(:too_big) and not both.has(:no_size)
+}
+
 fn release_question(order: Order, sizes: [Points?], capacity: Capacity) -> Question? {
+  proved require sizes.size == order.size
+
   release = plan(order, sizes, capacity)
   open = order.ideas().filter(it => release.marks[it] == :may_fit)
   if open.is_empty() { return none }
@@ -41,6 +73,13 @@ fn has_stranger(order: Order, idea: Size, others: [Size]) -> Bool {
 // Pairs these ideas as `next_question` would if there were no others. To seek the last of them, it
 // turns the order upside down.
 fn knockout(order: Order, ideas: [Size], seeks_last: Bool) -> Question {
+  proved require any a in ideas {
+    any b in ideas { not order.knows(a, b) }
+  }
+
+  claim ideas.has(result.left) and ideas.has(result.right)
+  claim result.left <= result.right and not order.knows(result.left, result.right)
+
   field = ideas.map(idea => {
     best = 1 + ideas.count(it => if seeks_last {
       order.is_before(idea, it)
@@ -51,8 +90,10 @@ fn knockout(order: Order, ideas: [Size], seeks_last: Bool) -> Question {
     Standing { idea, best, worst: best + ideas.count(it => not order.knows(idea, it)) }
   })
 
+  prove every at, idea in ideas { field[at].idea == idea }
   challenger = field.filter(it => not it.is_settled()).min_by(it => (it.best, -it.worst))
     else panic("they're all in order")
+  prove any other in ideas { not order.knows(challenger.idea, other) }
   strangers = field.filter(it => not order.knows(challenger.idea, it.idea))
   opponent = choose_opponent(field, challenger, strangers, ideas.size, (a, b) => if seeks_last {
     order.leads(b, a)

@@ -39,7 +39,11 @@ pub view Duel(pair: Question) {
 
 view Race() {
   live contested = session.figures.contested_place
-  live count = if @contested is none { session.undecided_count } else { session.figures.contender_count }
+  live count = if @contested is none {
+    session.undecided_count
+  } else {
+    session.figures.contender_count
+  }
 
   <div class="race">
     if @contested is some(place) {
