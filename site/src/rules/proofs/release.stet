@@ -80,6 +80,8 @@ proof fn lies_between(
   }
 
   if not is_possible(places, order.size, order.answers) { return }
+
+  // The ranking keeps whatever is known to be on either side of the idea.
   prove every it in 0..order.size {
     (if order.leads(it, idea) { places[it] <= places[idea] })
       and if order.is_before(idea, it) { places[idea] < places[it] }
