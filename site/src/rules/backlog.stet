@@ -90,21 +90,25 @@ pub fn Backlog.add_ideas(edit self, titles: [Text]) {
     if at < old @sizes.size { it == (old @sizes)[at] } else { it is none }
   }
 
-  // It remembers just the places that are certain now, and what it already had about other ideas.
-  claim every it: Certainty {
-    @certainties.has(it)
-      == if it.idea < old @order.size and is_known_against_all(old @order, it.idea) {
-        it.among == old @order.size
-      } else {
-        (old @certainties).has(it)
-      }
-  }
+  claim records_what_was_certain(@certainties, old @certainties, old @order)
 
   proof can_be_finished(@order, @titles.size + titles.size)
   @certainties = after_adding(@certainties, @order)
   @titles.extend(titles)
   @sizes.grow_by(titles.size, none)
   @order = Order.from_answers(@titles.size, @order.answers) else panic("new ideas made a circle")
+}
+
+// Whether it remembers just the places that were certain, and what it had about other ideas.
+spec fn records_what_was_certain(later: [Certainty], earlier: [Certainty], order: Order) -> Bool {
+  every it: Certainty {
+    later.has(it)
+      == if it.idea < order.size and is_known_against_all(order, it.idea) {
+        it.among == order.size
+      } else {
+        earlier.has(it)
+      }
+  }
 }
 
 pub fn Backlog.paste(edit self, pasted: Pasted) {
@@ -124,7 +128,11 @@ pub fn Backlog.paste(edit self, pasted: Pasted) {
   }
 
   // A paste with no new idea doesn't count as adding ideas, so it pencils nothing in.
-  claim if pasted.titles.is_empty() { identical(self, Backlog { ..old self, sizes: @sizes }) }
+  claim if pasted.titles.is_empty() {
+    identical(self, Backlog { ..old self, sizes: @sizes })
+  } else {
+    records_what_was_certain(@certainties, old @certainties, old @order)
+  }
 
   if not pasted.titles.is_empty() { @add_ideas(pasted.titles) }
   for idea, points in pasted.sizes { @set_size(idea, points) }
