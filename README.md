@@ -1,12 +1,12 @@
 # Which Comes First
 
-A backlog ranker that asks about two ideas at a time. It skips the answers that it can work out, and spends its questions on the top of the list. The top ten of sixty ideas takes about 103 questions, out of 1,770 possible pairs.
+A backlog ranker that asks about two ideas at a time. It skips the answers that it can work out, and spends its questions on the top of the list. The top ten of sixty ideas takes about 103 questions, out of 1,770 possible pairs. Given sizes and a capacity, it also shows what fits in the next release.
 
 It's one web page with no server, written in Stet. Stet's pages are experimental, and this one has only been tried in Chromium.
 
 ## Using it
 
-1. Paste up to 300 ideas, one on each line, and say how many top places matter.
+1. Paste up to 300 ideas, one on each line, and say how many top places matter. Sizes and a capacity are optional.
 2. Pick left, right or equal, by pointer or with the keys ←, → and =.
 3. Copy the ranking, or download it as CSV.
 
@@ -29,7 +29,7 @@ The release may have a **capacity**, from 1 to 99,999 points. In a finished rank
 - **No size,** or **Too big** if its size alone exceeds the capacity. These are passed over: they take no room and block nothing.
 - **Fits** if it fits however the ranking is finished, **Won't fit** if it never does, and otherwise **May fit**.
 
-The top places are settled first. The questions then go on for as long as some idea may fit. Each includes one that may, and none that's passed over.
+The top places are settled first. The questions then go on for as long as some idea may fit. Each includes one that may, and none that's passed over. With three places and sixty ideas of one size, a release of ten takes about 102 questions in all, and one of thirty about 190.
 
 Sizes and the capacity are saved, shared and undone like any other change, and a paste is one change. Each copied line ends with its size and mark in brackets, and the CSV has them in its Size and Release columns.
 
@@ -42,36 +42,42 @@ Sizes and the capacity are saved, shared and undone like any other change, and a
 
 ## The rules that it keeps
 
-The claims are in site/src/rules/, and hold for every list and any answers. They go as far as the values that the page is given to draw: the board, the unranked list, the question and the circle. Drawing those is only tested.
+The claims are in site/src/rules/, and hold for every list and any answers. They go as far as the values that the page is given to draw: the board, the unranked list, the marks, the question and the circle. Drawing those is only tested.
 
 **The ranking agrees with every answer in force.** It's proved that some ranking always agrees with all those answers, that each answer's winner has a higher place than its loser, and that equal ideas share a place, on the board too. For an idea that isn't settled, that means the best place that it could take. It's also proved that however the ranking is finished, each idea's place is within the range worked out for it. That range runs from just after the ideas known to come before it, to just after all that could. (order.stet, standing.stet, ranking.stet, places.stet)
 
-**A pair whose order follows from the answers is never asked.** It's proved that no question is about a pair that's known, and that a pair is known just when a chain of answers leads from one to the other. No question is about an idea that can't reach the top, and the questions stop just when every idea that could be in the top has a certain place. (question.stet, order.stet, chain.stet)
+**A pair whose order follows from the answers is never asked.** It's proved that no question is about a pair that's known, and that a pair is known just when a chain of answers leads from one to the other. Until the top is settled, which is when every idea that could be in it has a certain place, no question is about an idea that can't reach it. (question.stet, deciding.stet, order.stet, chain.stet)
+
+**The ideas marked "Fits" never add up to more than the capacity.** That's proved, and so is the total. It's also proved that each idea has just the mark given under "What fits in the release", over every way to finish the ranking, with or without ties. So one that may fit really can go either way. (release.stet)
+
+**Answering more questions never changes a "Fits" or a "Won't fit".** It's proved that only a "May fit" can change, while the ideas, sizes and capacity stay the same and no answer is taken back. (release.stet)
+
+**The questions stop just when the top is settled and no idea is marked "May fit".** That's proved, with a capacity or without. So is that a capacity changes no question until the top is settled, and that each one after that includes an idea that may fit and none that's passed over. (deciding.stet)
 
 **Ideas that haven't been put in order are unranked, and each idea appears exactly once.** It's proved that the board and the unranked list together hold each idea once, that the answers put the ranked ones in just the order that they're listed in, and that an idea whose place is certain is never unranked. One that no answer mentions is unranked, unless it's the only one. The board has every top place that a tie hasn't used up, and marks an idea's place as settled just when it's certain. (ranking.stet, places.stet)
 
-**No idea is given a place unless that place is certain, or only ideas added since it was certain could change it.** It's proved that adding ideas records just the places that are certain then, that a removal carries the other ideas' records over, and that answering, revising, withdrawing, renaming and resizing the top leave them alone. An uncertain idea is pencilled in just when the conditions under "Using it" hold. However the ranking is finished, the same ideas come before a ranked one, apart from any added since its record was made. (backlog.stet, certainty.stet, ranking.stet)
+**No idea is given a place unless that place is certain, or only ideas added since it was certain could change it.** It's proved that adding ideas records just the places that are certain then, that a removal carries the other ideas' records over, and that answering, revising, withdrawing, renaming, resizing the top, setting a size or the capacity, and a paste with no new idea leave them alone. An uncertain idea is pencilled in just when the conditions under "Using it" hold. However the ranking is finished, the same ideas come before a ranked one, apart from any added since its record was made. (backlog.stet, certainty.stet, ranking.stet)
 
 **A revision that makes a circle shows a real one.** It's proved that there's a circle to show just when the revision can't finish. It has at least three links, which join up and aren't all ties. The first is the new answer, and the rest are answers in force that haven't been dropped. Each step removes only what was said about the pair that it replaces or drops, and each drop leaves fewer answers, so the circles run out. The chain that explains an order on an idea's sheet is proved real in the same way. (revision.stet, chain.stet)
 
-**A change loses nothing that it isn't about.** It's proved that adding ideas loses no idea or answer, and that an answer, a revision, a new title or a new number of places changes only its own part of the list. After a removal, the other ideas keep their titles, the answers among them, and just the order that they had. What's saved, or kept for Undo, holds the whole list and is never refused when it's opened again. Writing it as JSON and storing it are only tested. (backlog.stet, removal.stet)
+**A change loses nothing that it isn't about.** It's proved that adding ideas loses no idea or answer, and that an answer, a revision, a new title, size, capacity or number of places changes only its own part of the list. A paste changes only the sizes that were read from it. After a removal, the other ideas keep their titles, their sizes, the answers among them, and just the order that they had. What's saved, or kept for Undo, holds the whole list and is never refused when it's opened again. Writing it as JSON and storing it are only tested. (backlog.stet, removal.stet)
 
 It's also proved that nothing calls `session.erase` until the person has said yes to a question. That it's the right question, and that no other code wipes the list, is only tested. The proof about erasing, and the one that the board is laid out from a well-numbered list, rest on Stet's experimental model of a page. (app.stet, places.stet)
 
 ### What's checked as it runs
 
-A change is stopped if it names an idea that isn't there, takes the list past 300 ideas, answers a question about a pair that's already known, starts a list over one that has ideas, or would replace a list that the person hasn't seen. A save is refused if it has a circle, too many ideas, or names an idea that's missing.
+A change is stopped if it names an idea that isn't there, takes the list past 300 ideas, answers a question about a pair that's already known, starts a list over one that has ideas, or would replace a list that the person hasn't seen. A save is refused if it has a circle, too many ideas, a size or capacity out of range, or sizes that don't match its ideas in number, or if it names an idea that's missing.
 
 ### What's only tested
 
-- All that the page draws, copies, downloads and stores, and that each control calls the right rule with the right values. That includes Undo, giving up a revision, and sharing between tabs. session.tests plays generated sessions, and checks the board, the unranked list, the question, each circle and the CSV against the answers that the page lists.
+- All that the page draws, copies, downloads and stores, and that each control calls the right rule with the right values. That includes Undo, giving up a revision, and sharing between tabs. session.tests plays generated sessions, and checks the board, the unranked list, the question, each circle and the CSV against the answers that the page lists. Those sessions have no sizes, and the page's sizes and marks are tested by examples.
 - That every kind of change outlasts a crash. saving.tests imitates one, by taking back what was stored.
 - That a circle, or a chain that explains an order, is the shortest one.
 - How few questions are asked.
-- That a list saved by an earlier version still opens. One from the first version starts with nothing pencilled in.
-- Reading a pasted list, and the counts of pairs and places.
+- That a list saved by an earlier version still opens. One from the first version starts with nothing pencilled in. An earlier version that saves a list drops its sizes and capacity, so reload any old tabs.
+- Reading a pasted list, a size or a capacity, and the counts of pairs, places and marks.
 - That every call ends. The proofs are about calls that return.
-- That the page doesn't panic. That's proved only of the rules that add or remove ideas, withdraw an answer, rank, choose a question, find a circle and finish a revision.
+- That the page doesn't panic. That's proved only of the rules that add or remove ideas, withdraw an answer, rank, give the marks, choose a question, find a circle and finish a revision.
 
 ## Where the brief was silent
 
@@ -98,7 +104,7 @@ The owner has accepted those. These came with sizes and the capacity:
 
 ## The code
 
-- site/src/rules/ has the rules, with no vars or views. Start with order.stet. question.stet explains how pairs are chosen. The longer lemmas are in its proofs/ folder.
+- site/src/rules/ has the rules, with no vars or views. Start with order.stet. question.stet explains how pairs are chosen for the top, and deciding.stet for the release. The longer lemmas are in its proofs/ folder.
 - site/src/session.stet has the state, and every change to it.
 - site/src/views/ has the views, with their styles and page tests beside them.
 
