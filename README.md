@@ -7,7 +7,7 @@ It's one web page with no server, written in Stet. Stet's pages are experimental
 ## Using it
 
 1. Paste up to 300 ideas, one on each line, and say how many top places matter. Sizes and a capacity are optional.
-2. Pick left, right or equal, by pointer or with the keys ←, → and =.
+2. Pick left, right or equal, by pointer or with the keys ←, → and =. Press Later, or L, to put off a hard pair.
 3. Copy the ranking, or download it as CSV.
 
 An idea is ranked when its place is certain: your answers put it before, after or equal to every other idea. Until then it's unranked, with the range of places that it could take, and a top place that nobody holds is "Still open". The copied text and the CSV say the same as the page.
@@ -32,6 +32,14 @@ The release may have a **capacity**, from 1 to 99,999 points. In a finished rank
 The top places are settled first. The questions then go on for as long as some idea may fit. Each includes one that may, and none that's passed over. With three places and sixty ideas of one size, a release of ten takes about 102 questions in all, and one of thirty about 190.
 
 Sizes and the capacity are saved, shared and undone like any other change, and a paste is one change. Each copied line ends with its size and mark in brackets, and the CSV has them in its Size and Release columns.
+
+### Putting off a hard pair
+
+**Later** puts the pair off, and the page asks about another: one for the top until that's settled, and then one for the release. The pair waits while you answer five more questions, and is then the next question, with a note that you'd put it off. Pressing Later doesn't count towards the five.
+
+Several pairs can wait at once. Of those that are due, the one that has waited longest goes first, and if there's nothing else to ask, the one that has waited longest comes back early. Putting a pair off again starts its wait afresh. Later is disabled when the pair on show is the only one left to ask.
+
+Later isn't an answer, or a step for Undo. A held key or the second click of a double click puts nothing off. Waiting pairs belong to the tab, and aren't saved. A reload, Undo, Redo, or any change to the list other than answering a question in this tab forgets them.
 
 ### Running it
 
@@ -91,9 +99,6 @@ A change is stopped if it names an idea that isn't there, takes the list past 30
 - **Removing an idea keeps what it taught.** If A came before it and it came before B, then "A comes before B" is kept. Unless that follows from other answers, it's listed as "through a removed idea", and can be changed like any answer.
 - **A repeated title is left out,** whatever its case, spacing or invisible marks.
 - **The second click of a double click answers nothing.** Any quick clicks after that do.
-
-The owner has accepted those. These came with sizes and the capacity:
-
 - **A pasted line with a size and no title is left out,** like a blank line. A spreadsheet's row of totals is one.
 - **Only the last tab or "|" counts,** so "A | 3 | 5" is "A | 3" with 5 points. Empty cells after a size count as spaces.
 - **A title that was saved as "Dark mode | 5" stays a title,** and so does one that's typed as a new title.
@@ -101,6 +106,14 @@ The owner has accepted those. These came with sizes and the capacity:
 - **A size or a capacity is kept once you press Set or Enter.** A blank field clears it, and "1,200" reads as 1200.
 - **Starting a new list clears the capacity.**
 - **An idea that won't fit can still be asked about,** against one that may, since it could push that one out.
+
+The owner has accepted those. These came with Later:
+
+- **A pair doesn't come back once it's needless.** That's when its order follows from other answers, or it no longer bears on the top or the release. So the questions can stop while a pair is still put off.
+- **A pair that now matters only to the release waits until the top is settled,** even if that takes more than five answers.
+- **The release's questions don't fill in for the top's.** If the pair on show is the only one left for the top, Later is disabled. If the top's other pairs are all waiting, one comes back early.
+- **Answering a pair that has come back counts** towards the five of those that still wait.
+- **A change in another tab forgets the waiting pairs,** even an answer. A revision that you give up doesn't, and nor does setting a size to what it already was.
 
 ## The code
 
