@@ -1,0 +1,60 @@
+// All the pairs that could be asked about now, of which `question_to_ask` picks one.
+import ./order { Order }
+import ./points { Capacity, Points }
+import ./question { Question }
+import ./release { Mark, plan }
+import ./standing { Standing, standings }
+
+// A question needs one idea that's undecided. The other may be a rival that could push it out.
+type Role = undecided | rival | out
+
+// Each idea's role and standing are at that idea's position.
+pub type Pool { roles: List<Role>, all: List<Standing> }
+
+pub fn Pool.new(order: Order, top: Int, sizes: [Points?], capacity: Capacity?) -> Pool {
+  require sizes.size == order.size
+
+  all = standings(order)
+  roles: List<Role> = if all.any(it => it.best <= top and not it.is_settled()) {
+    all.map(it => if it.best <= top { Role.undecided } else { :out })
+  } else if capacity is some(points) {
+    plan(order, sizes, points).marks.map(role_in_release)
+  } else {
+    List.filled(order.size, Role.out)
+  }
+
+  Pool { roles, all }
+}
+
+table role_in_release(mark: Mark) -> Role {
+  :may_fit             => :undecided
+  :fits or :wont_fit   => :rival
+  :too_big or :no_size => :out
+}
+
+pub fn Pool.has(self, order: Order, pair: Question) -> Bool {
+  if not (pair.left < pair.right < @roles.size) { return false }
+  (left, right) = (@roles[pair.left], @roles[pair.right])
+  (left == :undecided or right == :undecided)
+    and left != :out
+    and right != :out
+    and not order.knows(pair.left, pair.right)
+}
+
+// Finds a pair that isn't one of these. The ideas that they mention are tried last, since one of
+// them may be what makes a pair hard. Otherwise like meets like, as in the knockout.
+pub fn Pool.other_than(self, order: Order, avoided: [Question]) -> Question? {
+  queue = @all.sorted_by(it => {
+    mentions = avoided.count(pair => pair.left == it.idea or pair.right == it.idea)
+    (mentions, Int(@roles[it.idea]), it.best, -it.worst)
+  })
+
+  for one in queue {
+    for other in queue {
+      pair = Question { left: min(one.idea, other.idea), right: max(one.idea, other.idea) }
+      if @has(order, pair) and not avoided.has(pair) { return pair }
+    }
+  }
+
+  none
+}
