@@ -2,12 +2,13 @@
 import widgets/shortcuts { Command }
 import ./session { Choice }
 
-type Action = choose(Choice) | undo | redo
+type Action = choose(Choice) | put_off | undo | redo
 
 const commands: List<Command<Action>> = [
   Command { id: :choose(:left), label: "The left one comes first", keys: "left" },
   Command { id: :choose(:right), label: "The right one comes first", keys: "right" },
   Command { id: :choose(:equal), label: "They're equal", keys: "=" },
+  Command { id: :put_off, label: "Put this pair off until later", keys: "l" },
   Command { id: :undo, label: "Undo", keys: "mod+z" },
   Command { id: :redo, label: "Redo", keys: "mod+shift+z" },
 ]
@@ -18,8 +19,9 @@ pub view KeysHelp() { <shortcuts.Sheet commands={commands}/> }
 
 pub fn press(key: KeyEvent) {
   match @listener.press(key, commands) else return {
-    // A key that's held down would answer questions that nobody has read.
+    // A key that's held down would answer or put off questions that nobody has read.
     :choose(choice) => if not key.repeat { session.choose(choice) }
+    :put_off => if not key.repeat { session.put_off() }
     :undo => session.step_back()
     :redo => session.step_forward()
   }

@@ -4,7 +4,7 @@ import extra/undo
 import widgets/toasts
 import ./rules/answer { Answer }
 import ./rules/backlog { Backlog, Snapshot, Top }
-import ./rules/deciding { question_to_ask }
+import ./rules/later { Waiting }
 import ./rules/paste { Pasted }
 import ./rules/places { lay_out }
 import ./rules/points { Capacity, Points }
@@ -43,6 +43,9 @@ pub var news: News? = none
 // A revision that has made a circle, and is waiting for a link to be dropped.
 pub var pending: Revision? = none
 
+// The pairs that have been put off in this tab.
+var waits = Waiting()
+
 // The idea whose sheet is open.
 pub var opened: Size? = none
 
@@ -57,7 +60,7 @@ pub live planned = @capacity.map(it => plan(@known, @sizes, it))
 pub live undecided_count = @planned?.count(:may_fit) else 0
 pub live lists = rank(@known, @top, @saved.value.certainties)
 pub live board = lay_out(@lists.ranked, @top_places)
-pub live pair = question_to_ask(@known, @top, @sizes, @capacity)
+pub live turn = @waits.next_turn(@known, @top, @sizes, @capacity)
 pub live figures = measure(@known, @top)
 pub live is_unreadable = @saved.is_unreadable
 pub live can_undo = @history.can_undo()
@@ -120,7 +123,7 @@ pub fn set_top(places: Top) { change((edit it) => it.set_top(places)) }
 pub fn set_capacity(points: Capacity?) { change((edit it) => it.set_capacity(points)) }
 
 pub fn choose(choice: Choice) {
-  asked = copy (@pair else return)
+  asked = copy (@turn?.pair else return)
   given = match choice {
     :left => Answer { first: asked.left, second: asked.right }
     :equal => Answer { first: asked.left, second: asked.right, is_tie: true }
@@ -128,8 +131,17 @@ pub fn choose(choice: Choice) {
   }
 
   inferred_before = @figures.inferred_pairs
+  kept_waits = copy @waits
   if not change((edit it) => it.add_answer(given)) { return }
+
+  // Saving forgets the waiting pairs, and an answer is the one change that shouldn't.
+  @waits = kept_waits
   @news = News { given, inferred_pairs: @figures.inferred_pairs - inferred_before }
+}
+
+pub fn put_off() {
+  shown = copy (@turn else return)
+  if shown.can_put_off { @waits.put_off(shown.pair, @known) }
 }
 
 pub fn withdraw(given: Answer) {
@@ -191,7 +203,7 @@ fn save(changed: Backlog, seen: Snapshot) -> Bool {
   if is_current {
     @spare.set(changed.snapshot())
     @has_changed_since_opening = true
-    (@news, @pending) = (none, none)
+    (@news, @pending, @waits) = (none, none, Waiting())
   } else {
     catch_up()
     toasts.show("The list has changed in another tab, so that wasn't done.", kind: :warning)
@@ -204,7 +216,7 @@ fn save(changed: Backlog, seen: Snapshot) -> Bool {
 fn catch_up() {
   @has_changed_since_opening = true
   @history.clear()
-  (@news, @pending, @opened) = (none, none, none)
+  (@news, @pending, @opened, @waits) = (none, none, none, Waiting())
 }
 
 // Other tabs write the spare too, but only after the list, so theirs may be the older of the two.

@@ -1,4 +1,4 @@
-.duel { display: grid; gap: 1rem }
+.duel { position: relative; display: grid; gap: 1rem }
 header { display: flex; justify-content: space-between; align-items: center; gap: 0.25rem 1rem; height: 3.25rem }
 h2 { flex: none; font-size: 2.1rem }
 
@@ -59,6 +59,24 @@ h2 { flex: none; font-size: 2.1rem }
   cursor: pointer;
 }
 
+.later { justify-self: center; margin-block: -0.5rem; color: var(--muted-foreground); font-weight: 400; touch-action: manipulation }
+
+/* It sits on the top edge of the cards' row, so that nothing moves when a pair comes back. */
+.returned {
+  position: absolute;
+  grid-row: 2;
+  top: 0;
+  left: 50%;
+  translate: -50% -50%;
+  padding: 0.15rem 0.75rem;
+  border: 1px solid var(--gold);
+  border-radius: 1rem;
+  background: var(--sheet);
+  font-size: 0.85rem;
+  white-space: nowrap;
+  pointer-events: none;
+}
+
 .news { min-height: 1.5em; color: var(--muted-foreground); text-align: center; overflow-wrap: anywhere }
 
 @media (hover: hover) {
@@ -72,8 +90,9 @@ h2 { flex: none; font-size: 2.1rem }
   .race { justify-items: center }
   .runners { justify-content: center }
   .cards { gap: 0.6rem }
-  .cards :global(kbd) { display: none }
+  .cards :global(kbd), .later :global(.shortcut) { display: none }
   .pick { min-height: 11rem; padding: 1rem 0.75rem; gap: 0 }
   .equal { position: static; grid-area: 2 / 1 / 3 / 3; width: 100%; height: 2.75rem; border-radius: 1rem; box-shadow: none }
+  .later { width: 100%; height: 2.75rem; margin-block: -0.4rem; border: 1px solid var(--rule); border-radius: 1rem }
   .news { min-height: 3em }
 }

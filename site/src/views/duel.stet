@@ -1,10 +1,12 @@
 // The question that's being asked.
 import widgets/shortcuts { KeyCaps }
-import ../rules/question { Question }
+import ../rules/later { Turn }
 import ../session { Choice, News }
 import ../words { ordinal, sentence }
 
-pub view Duel(pair: Question) {
+pub view Duel(turn: Turn) {
+  pair = turn.pair
+
   <section class="duel" aria-label="Question">
     <header>
       <h2>"Which comes first?"</h2>
@@ -24,7 +26,17 @@ pub view Duel(pair: Question) {
         <KeyCaps keys="right"/>
       </button>
     </div>
+    <button
+      class="ghost later"
+      aria-label="Later"
+      disabled={not turn.can_put_off}
+      on.click={if is_deliberate(event) { session.put_off() }}
+    >
+      "Later"
+      <KeyCaps keys="l"/>
+    </button>
     <div role="status">
+      if turn.was_put_off { <p class="returned">"You put this pair off earlier"</p> }
       <p class="news">
         if session.news is some(news) {
           {report(news)}
@@ -57,10 +69,12 @@ view Race() {
   </div>
 }
 
-// The second half of a double click would answer a question that nobody has read.
 fn click(event: PointerEvent, choice: Choice) {
-  if event.click_count != 2 { session.choose(choice) }
+  if is_deliberate(event) { session.choose(choice) }
 }
+
+// The second half of a double click would answer or put off a question that nobody has read.
+fn is_deliberate(event: PointerEvent) -> Bool { event.click_count != 2 }
 
 fn report(news: News) -> Text {
   said = sentence(news.given, session.titles)

@@ -59,6 +59,7 @@ test "the keys are listed" {
   tab.click("More")
   tab.click("Show the keys")
   expect tab.is_visible("The left one comes first")
+  expect tab.has_text(css("dialog"), "Put this pair off until later")
 }
 
 test "a large tie for first is counted, and not spelled out" {

@@ -14,7 +14,7 @@ pub view Workspace() {
     <Toolbar/>
     <main>
       <div class="stage">
-        if session.pair is some(pair) { <Duel pair={pair}/> } else { <Finish/> }
+        if session.turn is some(turn) { <Duel turn={turn}/> } else { <Finish/> }
       </div>
       <div class="results">
         <ReleasePanel/>

@@ -1,0 +1,148 @@
+// The Later button, and the pairs that wait.
+import test_tabs { BrowserTab, css, open_tab }
+import ./steps { answer_in_order, asked, entries, pick, places, start_with, unranked }
+
+with test_tabs
+
+const eight = "A B C D E F G H"
+
+// The pair on show, as in "AB", or "AB again" if the page says that it was put off.
+fn question(tab: BrowserTab) -> Text {
+  asked(tab).join("") + if tab.is_visible("You put this pair off earlier") { " again" } else { "" }
+}
+
+// Answers this many questions by the alphabet, and returns them.
+fn answer_next(tab: BrowserTab, count: Int) -> ignorable List<Text> {
+  var seen = List<Text>()
+  for _ in 0..count {
+    seen.push(question(tab))
+    tab.press("left")
+  }
+
+  seen
+}
+
+test "a pair that's put off comes back after five answers, and Later is no answer" {
+  tab = start_with(eight, 8)
+  saved = tab.stored(:local, "backlog")
+  expect question(tab) == "AB"
+  tab.click("Later")
+  expect question(tab) == "CD" and tab.is_disabled("Undo")
+  expect unranked(tab) == eight.split(' ').list().map(title => "{title} 1st–8th")
+  expect tab.is_visible("Answers (0)") and tab.stored(:local, "backlog") == saved
+  expect answer_next(tab, 6) == ["CD", "EF", "GH", "CE", "CG", "AB again"]
+  answer_in_order(tab)
+  expect places(tab) == ["1 A", "2 B", "3 C", "4 D", "5 E", "6 F", "7 G", "8 H"]
+}
+
+test "two pairs wait at once, and come back in the order that they were put off" {
+  tab = start_with(eight, 8)
+  tab.press("l")
+  expect question(tab) == "CD"
+  tab.press("l")
+  expect answer_next(tab, 5).all(it => not it.starts_with("AB") and not it.starts_with("CD"))
+  expect answer_next(tab, 2) == ["AB again", "CD again"]
+}
+
+test "each pair has its own five answers, which start afresh if it's put off again" {
+  tab = start_with(eight + " I J K L", 12)
+  tab.press("l")
+  answer_next(tab, 2)
+  expect question(tab) == "GH"
+  tab.press("l")
+  answer_next(tab, 3)
+  expect question(tab) == "AB again"
+  tab.press("l")
+  seen = answer_next(tab, 6)
+  expect seen.find("GH again") == 2 and seen.find("AB again") == 5
+}
+
+test "with nothing else to ask, the pair that has waited longest comes back early" {
+  tab = start_with("A B C", 3)
+  for next in ["AC", "BC", "AB again", "AC again", "BC again", "AB again"] {
+    tab.click("Later")
+    expect question(tab) == next and tab.is_visible("Answers (0)")
+  }
+}
+
+test "the only pair that's left can't be put off" {
+  tab = start_with("A B", 1)
+  tab.press("l")
+  expect tab.is_disabled("Later") and question(tab) == "AB"
+  pick(tab, "A")
+  tab.press("l")
+  expect places(tab)[0] == "1 A"
+}
+
+test "a pair for the release gives way to another, and the marks stay" {
+  tab = start_with("A|3 B|5 C|8 D|2", 1, capacity: "10")
+  pick(tab, "A C")
+
+  // The release has other pairs, but this is the last for the top.
+  expect question(tab) == "AC" and tab.is_disabled("Later")
+  pick(tab, "A")
+  expect question(tab) == "BC"
+  tab.click("Later")
+  expect question(tab) == "BD" and tab.is_visible("3 of 10 points")
+  expect entries(tab)
+    == ["A 3 points Fits", "B 5 points May fit", "C 8 points Won't fit", "D 2 points Won't fit"]
+  pick(tab, "B")
+  expect question(tab) == "BC again" and tab.is_disabled("Later")
+  pick(tab, "B")
+  expect question(tab) == "" and tab.is_visible("8 of 10 points")
+}
+
+test "a pair doesn't come back once its order follows from other answers" {
+  tab = start_with("A B C", 3)
+  tab.click("Later")
+  pick(tab, "A C")
+  expect question(tab) == "" and places(tab) == ["1 A", "2 C", "3 B"]
+}
+
+test "a pair that drops out of the top comes back only if the release needs it" {
+  has_release = each(false, true)
+  tab = start_with("A|5 B|5 C|5", 1, capacity: if has_release { "10" } else { "" })
+  tab.click("Later")
+  pick(tab, "C C")
+  expect question(tab) == if has_release { "AB again" } else { "" }
+}
+
+test "a held key and a double click each put off just one pair" {
+  tab = start_with(eight, 8)
+  if each(true, false) {
+    key = each("l", "enter")
+    tab.focus("Later")
+    tab.key_down(key)
+    tab.key_repeat(key)
+    tab.key_up(key)
+  } else {
+    tab.double_click("Later")
+  }
+
+  expect question(tab) == "CD"
+}
+
+test "L puts nothing off from a field, a menu or a dialog" {
+  tab = start_with(eight, 8)
+  if each(true, false) {
+    tab.focus("Release capacity")
+  } else {
+    tab.click(each("More", "Add ideas"))
+  }
+
+  tab.press("l")
+  tab.press("escape")
+  expect question(tab) == "AB"
+}
+
+test "Later is within reach on a small phone, and nothing moves when a pair comes back" {
+  tab = start_with("A B C", 3)
+  tab.resize(360, 640)
+  (later, card) = (tab.bounding_box("Later"), tab.bounding_box(css(".pick.left")))
+  expect later.height >= 44.0 and later.width >= 300.0 and later.y + later.height <= 640.0
+  expect not later.overlaps(tab.bounding_box("They're equal"))
+  for _ in 0..3 { tab.press("l") }
+
+  expect question(tab) == "AB again" and not tab.overflows_horizontally(css("html"))
+  expect tab.bounding_box("Later") == later and tab.bounding_box(css(".pick.left")) == card
+}
