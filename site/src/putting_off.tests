@@ -1,6 +1,9 @@
 // The Later button, and the pairs that wait.
-import test_tabs { BrowserTab, css, open_tab }
-import ./steps { answer_in_order, asked, entries, pick, places, start_with, unranked }
+import test_tabs { BrowserTab, css, open_tab, wait }
+import ./steps {
+  add_idea, answer_in_order, asked, change_answer, entries, pick, places, set_capacity, set_size,
+  start_saved, start_with, unranked,
+}
 
 with test_tabs
 
@@ -145,4 +148,96 @@ test "Later is within reach on a small phone, and nothing moves when a pair come
 
   expect question(tab) == "AB again" and not tab.overflows_horizontally(css("html"))
   expect tab.bounding_box("Later") == later and tab.bounding_box(css(".pick.left")) == card
+}
+
+test "a reload, a size, or an answer that's undone forgets the waiting pair" {
+  tab = start_with(eight, 8)
+  tab.click("Later")
+  match each(0..3) {
+    0 => tab.reload()
+    1 => set_size(tab, "H", "3")
+    else => {
+      answer_next(tab, 1)
+      tab.click("Undo")
+    }
+  }
+
+  expect question(tab) == "AB"
+}
+
+test "Redo and every other change to the list forget it too" {
+  tab = start_saved(eight, "G>H", 7)
+  set_size(tab, "H", "3")
+  tab.click("Undo")
+  tab.click("Later")
+  expect question(tab) == "CD"
+  match each(0..5) {
+    0 => tab.click(each("Redo", "One more place"))
+    1 => add_idea(tab, each("I", "A | 3"))
+    2 => change_answer(tab, "“G” comes before “H”", each("Put “H” first", "Withdraw this answer"))
+    3 => set_capacity(tab, "10")
+    else => {
+      tab.click(css(".title", text: "F"))
+      tab.type("Title", "Z")
+      tab.click(each("Rename", "Remove this idea"))
+    }
+  }
+
+  expect question(tab) == "AB"
+}
+
+test "a new list has no waiting pairs" {
+  tab = start_with(eight, 8)
+  for control in ["Later", "More", "Start a new list", "Erase"] { tab.click(control) }
+  tab.type("Paste your ideas", "X\nY\nZ")
+  tab.click("Start comparing")
+  expect question(tab) == "XY"
+}
+
+test "what doesn't change the list forgets nothing" {
+  tab = start_saved("A B C D E F G", "E>F E>G F>G", 7)
+  expect question(tab) == "AB"
+  tab.click("Later")
+  if each(true, false) {
+    change_answer(tab, "“E” comes before “G”", "Put “G” first")
+    tab.press("escape")
+  } else {
+    tab.press(each("ctrl+z", "ctrl+shift+z"))
+    tab.hide()
+    tab.show()
+    wait(5s)
+  }
+
+  expect question(tab) == "CD"
+}
+
+test "each tab has its own waiting pairs, and forgets them when the other answers" {
+  tab = start_with(eight, 8)
+  tab.click("Later")
+  other = open_tab("/")
+  wait(5s)
+  expect question(other) == "AB" and question(tab) == "CD"
+  other.press("l")
+  other.press("l")
+  expect question(other) == "EF" and question(tab) == "CD"
+  pick(other, "E")
+  expect question(other) == "GH" and question(tab) == "AB"
+}
+
+test "an answer that's refused brings no waiting pair into the other tab's list" {
+  tab = start_with(eight, 8)
+  tab.click("Later")
+  tab.store(:local, "backlog", `{"titles":["X","Y","Z"],"answers":[],"top":1}`, is_heard: false)
+  pick(tab, "C")
+  expect question(tab) == "XY"
+}
+
+test "the arrows still answer once Later is disabled under the focus" {
+  tab = start_with("A B C", 3)
+  tab.click("Later")
+  tab.press("left")
+  tab.press("left")
+  expect question(tab) == "AB again" and tab.is_disabled("Later")
+  tab.press("left")
+  expect places(tab) == ["1 A", "2 B", "3 C"]
 }

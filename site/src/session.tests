@@ -11,6 +11,7 @@ with test_tabs
 
 type Step =
   | reply(Choice)
+  | later
   | flip(answer: u8, link: u8)
   | level(answer: u8, link: u8)
   | withdraw(answer: u8)
@@ -147,6 +148,11 @@ test "whatever is done, the screen and the download agree with the answers liste
         tab.click(css(".cards .{choice.name}"))
         given = Said { first, second, is_tie: choice == :equal }
         answers.insert(0, if choice == :right { given.turned() } else { given })
+      }
+      :later => if not asked(tab).is_empty() {
+        (pair, rows, can_go) = (asked(tab), places(tab), tab.is_enabled("Later"))
+        tab.press("l")
+        expect (asked(tab) != pair) == can_go and places(tab) == rows
       }
       :flip(at, link) => answers = change_mind(tab, answers, at, link, makes_tie: false)
       :level(at, link) => answers = change_mind(tab, answers, at, link, makes_tie: true)
