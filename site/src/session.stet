@@ -140,6 +140,10 @@ pub fn choose(choice: Choice) {
 }
 
 pub fn put_off() {
+  // The answers, places and marks all come from what's saved.
+  claim save never called
+  claim never uses Storage
+
   shown = copy (@turn else return)
   if shown.can_put_off { @waits.put_off(shown.pair, @known) }
 }

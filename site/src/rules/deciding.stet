@@ -32,8 +32,29 @@ pub fn question_to_ask(order: Order, top: Int, sizes: [Points?], capacity: Capac
     helps_decide(pair, plan(order, sizes, points).marks)
   }
 
+  claim if result is some(pair) { is_worth_asking(pair, order, top, sizes, capacity) }
+
   if next_question(order, top) is some(pair) { return pair }
   release_question(order, sizes, try capacity)
+}
+
+// Whether the rules allow a question about this pair now. Keep it apart from `Pool`, so that one
+// slip can't change both.
+pub spec fn is_worth_asking(
+  pair: Question,
+  order: Order,
+  top: Int,
+  sizes: [Points?],
+  capacity: Capacity?,
+) -> Bool {
+  sizes.size == order.size
+    and pair.left < pair.right < order.size
+    and not order.knows(pair.left, pair.right)
+    and if is_top_settled(order, top) {
+      capacity is some(points) and helps_decide(pair, plan(order, sizes, points).marks)
+    } else {
+      standings(order)[pair.left].best <= top and standings(order)[pair.right].best <= top
+    }
 }
 
 spec fn is_top_settled(order: Order, top: Int) -> Bool {

@@ -1,5 +1,5 @@
 // The pairs that have been put off, and which question that leaves to ask.
-import ./deciding { question_to_ask }
+import ./deciding { is_worth_asking, question_to_ask }
 import ./order { Order }
 import ./points { Capacity, Points }
 import ./pool { Pool }
@@ -15,12 +15,23 @@ fn Wait.is_due(self, order: Order) -> Bool { order.answers.size - @since >= answ
 
 // The pair that has waited longest is first.
 pub type Waiting { waits: List<Wait> }
+  claim every later in 0..@waits.size {
+    every earlier in 0..later { @waits[earlier].pair != @waits[later].pair }
+  }
 
 pub data Turn { pair: Question, was_put_off: Bool, can_put_off: Bool }
 
-pub fn Waiting.new() -> Waiting { Waiting { waits: [] } }
+pub fn Waiting.new() -> Waiting {
+  claim result.waits.is_empty()
+
+  Waiting { waits: [] }
+}
 
 pub fn Waiting.put_off(edit self, pair: Question, order: Order) {
+  // Its wait starts afresh, behind the others, whose waits go on.
+  claim @waits
+    == (old @waits).filter(it => it.pair != pair) + [Wait { pair, since: order.answers.size }]
+
   @waits.retain(it => it.pair != pair)
   @waits.push(Wait { pair, since: order.answers.size })
 }
@@ -33,6 +44,48 @@ pub fn Waiting.next_turn(
   capacity: Capacity?,
 ) -> Turn? {
   require sizes.size == order.size
+  claim never panics
+
+  // Later changes neither when the questions stop, nor what may be asked.
+  claim (result is none) == (question_to_ask(order, top, sizes, capacity) is none)
+  claim if result is some(turn) { is_worth_asking(turn.pair, order, top, sizes, capacity) }
+
+  // With nothing put off, the questions are the usual ones.
+  claim if @waits.is_empty() { result?.pair == question_to_ask(order, top, sizes, capacity) }
+
+  // A pair isn't asked during its wait while there's another question to ask, and none that has
+  // waited longer is passed by.
+  claim every at, wait in @waits {
+    if result?.pair == wait.pair and order.answers.size < wait.since + 5 {
+      every other: Question {
+        if is_worth_asking(other, order, top, sizes, capacity) {
+          any theirs in @waits[at..] {
+            theirs.pair == other and order.answers.size < theirs.since + 5
+          }
+        }
+      }
+    }
+  }
+
+  // After five answers it's the question, if it's still worth asking, unless one that has waited
+  // longer is.
+  claim every at, wait in @waits {
+    if order.answers.size >= wait.since + 5
+        and is_worth_asking(wait.pair, order, top, sizes, capacity) {
+      any theirs in @waits[..=at] { result?.pair == theirs.pair }
+    }
+  }
+
+  claim if result is some(turn) {
+    turn.was_put_off == any wait in @waits { wait.pair == turn.pair }
+  }
+
+  // Later is disabled just when there's no other pair to ask.
+  claim if result is some(turn) {
+    turn.can_put_off == any other: Question {
+      other != turn.pair and is_worth_asking(other, order, top, sizes, capacity)
+    }
+  }
 
   usual = try question_to_ask(order, top, sizes, capacity)
   pool = Pool(order, top, sizes, capacity)
@@ -53,4 +106,28 @@ pub fn Waiting.next_turn(
     was_put_off: pairs.has(pair),
     can_put_off: pool.other_than(order, [pair]) is not none,
   }
+}
+
+// Nobody is stuck on a hard pair: if Later can be pressed, it brings a different question.
+pub proof fn always_moves_on(
+  waiting: Waiting,
+  order: Order,
+  top: Int,
+  sizes: [Points?],
+  capacity: Capacity?,
+) {
+  require sizes.size == order.size
+  claim if waiting.next_turn(order, top, sizes, capacity) returns shown
+      and shown is some(turn)
+      and turn.can_put_off
+      and after_putting_off(waiting, turn.pair, order) returns after
+      and after.next_turn(order, top, sizes, capacity) returns next {
+    next is some(it) and it.pair != turn.pair
+  }
+}
+
+fn after_putting_off(waiting: Waiting, pair: Question, order: Order) -> Waiting {
+  var after = waiting
+  after.put_off(pair, order)
+  after
 }

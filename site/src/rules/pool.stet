@@ -1,4 +1,5 @@
 // All the pairs that could be asked about now, of which `question_to_ask` picks one.
+import ./deciding { is_worth_asking }
 import ./order { Order }
 import ./points { Capacity, Points }
 import ./question { Question }
@@ -10,9 +11,13 @@ type Role = undecided | rival | out
 
 // Each idea's role and standing are at that idea's position.
 pub type Pool { roles: List<Role>, all: List<Standing> }
+  claim @all.size == @roles.size and every at, it in @all { it.idea == at and it.worst >= 0 }
 
 pub fn Pool.new(order: Order, top: Int, sizes: [Points?], capacity: Capacity?) -> Pool {
   require sizes.size == order.size
+  claim every pair: Question {
+    result.has(order, pair) == is_worth_asking(pair, order, top, sizes, capacity)
+  }
 
   all = standings(order)
   roles: List<Role> = if all.any(it => it.best <= top and not it.is_settled()) {
@@ -44,13 +49,37 @@ pub fn Pool.has(self, order: Order, pair: Question) -> Bool {
 // Finds a pair that isn't one of these. The ideas that they mention are tried last, since one of
 // them may be what makes a pair hard. Otherwise like meets like, as in the knockout.
 pub fn Pool.other_than(self, order: Order, avoided: [Question]) -> Question? {
+  claim if result is some(pair) {
+    @has(order, pair) and not avoided.has(pair)
+  } else {
+    every pair: Question { avoided.has(pair) or not @has(order, pair) }
+  }
+
   queue = @all.sorted_by(it => {
     mentions = avoided.count(pair => pair.left == it.idea or pair.right == it.idea)
     (mentions, Int(@roles[it.idea]), it.best, -it.worst)
   })
 
-  for one in queue {
-    for other in queue {
+  prove every idea in 0..@roles.size {
+    any it in queue { it.idea == idea }
+  } by {
+    prove queue.has(@all[idea])
+  }
+
+  for at, one in queue {
+    invariant every pair: Question {
+      if @has(order, pair) and not avoided.has(pair) {
+        every it in queue[..at] { it.idea != pair.left }
+      }
+    }
+
+    for other_at, other in queue {
+      invariant every pair: Question {
+        if @has(order, pair) and not avoided.has(pair) and pair.left == one.idea {
+          every it in queue[..other_at] { it.idea != pair.right }
+        }
+      }
+
       pair = Question { left: min(one.idea, other.idea), right: max(one.idea, other.idea) }
       if @has(order, pair) and not avoided.has(pair) { return pair }
     }
