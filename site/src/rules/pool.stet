@@ -60,10 +60,9 @@ pub fn Pool.other_than(self, order: Order, avoided: [Question]) -> Question? {
     (mentions, Int(@roles[it.idea]), it.best, -it.worst)
   })
 
+  // Sorting loses no idea, so the loops try every pair.
   prove every idea in 0..@roles.size {
     any it in queue { it.idea == idea }
-  } by {
-    prove queue.has(@all[idea])
   }
 
   for at, one in queue {
