@@ -37,7 +37,7 @@ Sizes and the capacity are saved, shared and undone like any other change, and a
 
 **Later** puts the pair off, and the page asks about another: one for the top until that's settled, and then one for the release. The pair waits while you answer five more questions, and is then the next question, with a note that you'd put it off. Pressing Later doesn't count towards the five.
 
-Several pairs can wait at once. Of those that are due, the one that has waited longest goes first, and if there's nothing else to ask, the one that has waited longest comes back early. Putting a pair off again starts its wait afresh. Later is disabled when the pair on show is the only one left to ask.
+Several pairs can wait at once. Of those that are due, the one that has waited longest goes first, and if there's nothing else to ask, the one that has waited longest comes back early. Putting a pair off again starts its wait afresh. Later is disabled when the pair on show is the only one left to ask. Going round a pair takes a few more questions: the top ten of sixty takes about 125 if you put off one in ten.
 
 Later isn't an answer, or a step for Undo. A held key or the second click of a double click puts nothing off. Waiting pairs belong to the tab, and aren't saved. A reload, Undo, Redo, or any change to the list other than answering a question in this tab forgets them.
 
@@ -54,13 +54,17 @@ The claims are in site/src/rules/, and hold for every list and any answers. They
 
 **The ranking agrees with every answer in force.** It's proved that some ranking always agrees with all those answers, that each answer's winner has a higher place than its loser, and that equal ideas share a place, on the board too. For an idea that isn't settled, that means the best place that it could take. It's also proved that however the ranking is finished, each idea's place is within the range worked out for it. That range runs from just after the ideas known to come before it, to just after all that could. (order.stet, standing.stet, ranking.stet, places.stet)
 
-**A pair whose order follows from the answers is never asked.** It's proved that no question is about a pair that's known, and that a pair is known just when a chain of answers leads from one to the other. Until the top is settled, which is when every idea that could be in it has a certain place, no question is about an idea that can't reach it. (question.stet, deciding.stet, order.stet, chain.stet)
+**A pair whose order follows from the answers is never asked.** It's proved that no question is about a pair that's known, and that a pair is known just when a chain of answers leads from one to the other. Until the top is settled, which is when every idea that could be in it has a certain place, no question is about an idea that can't reach it. (question.stet, deciding.stet, later.stet, order.stet, chain.stet)
 
 **The ideas marked "Fits" never add up to more than the capacity.** That's proved, and so is the total. It's also proved that each idea has just the mark given under "What fits in the release", over every way to finish the ranking, with or without ties. So one that may fit really can go either way. (release.stet)
 
 **Answering more questions never changes a "Fits" or a "Won't fit".** It's proved that only a "May fit" can change, while the ideas, sizes and capacity stay the same and no answer is taken back. (release.stet)
 
-**The questions stop just when the top is settled and no idea is marked "May fit".** That's proved, with a capacity or without. So is that a capacity changes no question until the top is settled, and that each one after that includes an idea that may fit and none that's passed over. (deciding.stet)
+**The questions stop just when the top is settled and no idea is marked "May fit".** That's proved, with a capacity or without, and whatever has been put off. So is that each question after the top is settled includes an idea that may fit and none that's passed over. Until then, while nothing is put off, it's proved that a capacity changes no question. (deciding.stet, later.stet)
+
+**A pair that's been put off isn't asked during its wait while there's another question to ask.** That's proved, where another question is any pair that the rules above allow, and that's due or isn't waiting. It's also proved that a pair that's still needed is the question after five answers, unless one that has waited longer is, and that it comes back early only if no needed pair has waited longer. Later is disabled just when there's no other pair to ask, and otherwise brings a different one. With nothing put off, the questions are the usual ones. Keeping and forgetting the waiting pairs as the list changes is only tested. (later.stet, pool.stet)
+
+**Putting a pair off changes no answer, place or mark.** It's proved that the code for Later saves nothing, and doesn't use the browser's storage. That the answers, places and marks on the page depend only on the saved list, and so stay as they were, is only tested. (session.stet)
 
 **Ideas that haven't been put in order are unranked, and each idea appears exactly once.** It's proved that the board and the unranked list together hold each idea once, that the answers put the ranked ones in just the order that they're listed in, and that an idea whose place is certain is never unranked. One that no answer mentions is unranked, unless it's the only one. The board has every top place that a tie hasn't used up, and marks an idea's place as settled just when it's certain. (ranking.stet, places.stet)
 
@@ -70,7 +74,7 @@ The claims are in site/src/rules/, and hold for every list and any answers. They
 
 **A change loses nothing that it isn't about.** It's proved that adding ideas loses no idea or answer, and that an answer, a revision, a new title, size, capacity or number of places changes only its own part of the list. A paste changes only the sizes that were read from it. After a removal, the other ideas keep their titles, their sizes, the answers among them, and just the order that they had. What's saved, or kept for Undo, holds the whole list and is never refused when it's opened again. Writing it as JSON and storing it are only tested. (backlog.stet, removal.stet)
 
-It's also proved that nothing calls `session.erase` until the person has said yes to a question. That it's the right question, and that no other code wipes the list, is only tested. The proof about erasing, and the one that the board is laid out from a well-numbered list, rest on Stet's experimental model of a page. (app.stet, places.stet)
+It's also proved that nothing calls `session.erase` until the person has said yes to a question. That it's the right question, and that no other code wipes the list, is only tested. The proofs about erasing, that Later saves nothing, and that the board is laid out from a well-numbered list, rest on Stet's experimental model of a page. (app.stet, places.stet)
 
 ### What's checked as it runs
 
@@ -78,10 +82,10 @@ A change is stopped if it names an idea that isn't there, takes the list past 30
 
 ### What's only tested
 
-- All that the page draws, copies, downloads and stores, and that each control calls the right rule with the right values. That includes Undo, giving up a revision, and sharing between tabs. session.tests plays generated sessions, and checks the board, the unranked list, the question, each circle and the CSV against the answers that the page lists. Those sessions have no sizes, and the page's sizes and marks are tested by examples.
+- All that the page draws, copies, downloads and stores, and that each control calls the right rule with the right values. That includes Undo, Later, giving up a revision, and sharing between tabs. session.tests plays generated sessions, and checks the board, the unranked list, the question, each circle and the CSV against the answers that the page lists. Those sessions have no sizes, and the page's sizes and marks are tested by examples.
 - That every kind of change outlasts a crash. saving.tests imitates one, by taking back what was stored.
 - That a circle, or a chain that explains an order, is the shortest one.
-- How few questions are asked.
+- How few questions are asked, and which pair is asked in place of one that's put off.
 - That a list saved by an earlier version still opens. One from the first version starts with nothing pencilled in. An earlier version that saves a list drops its sizes and capacity, so reload any old tabs.
 - Reading a pasted list, a size or a capacity, and the counts of pairs, places and marks.
 - That every call ends. The proofs are about calls that return.
@@ -117,7 +121,7 @@ The owner has accepted those. These came with Later:
 
 ## The code
 
-- site/src/rules/ has the rules, with no vars or views. Start with order.stet. question.stet explains how pairs are chosen for the top, and deciding.stet for the release. The longer lemmas are in its proofs/ folder.
+- site/src/rules/ has the rules, with no vars or views. Start with order.stet. question.stet explains how pairs are chosen for the top, deciding.stet for the release, and later.stet while some are put off. The longer lemmas are in its proofs/ folder.
 - site/src/session.stet has the state, and every change to it.
 - site/src/views/ has the views, with their styles and page tests beside them.
 
