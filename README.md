@@ -50,31 +50,40 @@ Later isn't an answer, or a step for Undo. A held key or the second click of a d
 
 ## The rules that it keeps
 
-The claims are in site/src/rules/, and hold for every list and any answers. They go as far as the values that the page is given to draw: the board, the unranked list, the marks, the question and the circle. Drawing those is only tested.
+The proofs hold for every list and any answers, and their claims are in site/src/rules/. They stop at the page's edge. That each control calls the right rule, and that the page draws and stores what the rules work out, is only tested.
 
-**The ranking agrees with every answer in force.** It's proved that some ranking always agrees with all those answers, that each answer's winner has a higher place than its loser, and that equal ideas share a place, on the board too. For an idea that isn't settled, that means the best place that it could take. It's also proved that however the ranking is finished, each idea's place is within the range worked out for it. That range runs from just after the ideas known to come before it, to just after all that could. (order.stet, standing.stet, ranking.stet, places.stet)
+**The ranking agrees with every answer in force.** It's proved that those answers never contradict each other, that each answer's winner has a higher place than its loser, and that equal ideas share a place. For an idea that isn't settled, that means the best place that it could take. It's also proved that however the ranking is finished, each idea ends up within its range of places, which runs from just after the ideas known to come before it to just after all that could. (order.stet, standing.stet, ranking.stet, places.stet)
 
-**A pair whose order follows from the answers is never asked.** It's proved that no question is about a pair that's known, and that a pair is known just when a chain of answers leads from one to the other. Until the top is settled, which is when every idea that could be in it has a certain place, no question is about an idea that can't reach it. (question.stet, deciding.stet, later.stet, order.stet, chain.stet)
+**A pair whose order follows from the answers is never asked.** That's proved, and an order follows just when a chain of answers leads from one idea to the other. It's also proved that until the top is settled, both ideas in each question could still make the top. The top is settled once every idea that could be in it has a certain place. (question.stet, deciding.stet, later.stet, order.stet, chain.stet)
 
-**The ideas marked "Fits" never add up to more than the capacity.** That's proved, and so is the total. It's also proved that each idea has just the mark given under "What fits in the release", over every way to finish the ranking, with or without ties. So one that may fit really can go either way. (release.stet)
+**The ideas marked "Fits" never add up to more than the capacity.** That's proved, and so is their total. It's also proved that each idea has just the mark given under "What fits in the release", over every way to finish the ranking, with or without ties. So one that may fit really can go either way. (release.stet)
 
 **Answering more questions never changes a "Fits" or a "Won't fit".** It's proved that only a "May fit" can change, while the ideas, sizes and capacity stay the same and no answer is taken back. (release.stet)
 
-**The questions stop just when the top is settled and no idea is marked "May fit".** That's proved, with a capacity or without, and whatever has been put off. So is that each question after the top is settled includes an idea that may fit and none that's passed over. Until then, while nothing is put off, it's proved that a capacity changes no question. (deciding.stet, later.stet)
+**The questions stop just when the top is settled and no idea is marked "May fit".** That's proved, with a capacity or without, and whatever has been put off. It's also proved that each question for the release includes an idea that may fit and none that's passed over, and that with nothing put off, a capacity changes none of the top's questions. (deciding.stet, later.stet)
 
-**A pair that's been put off isn't asked during its wait while there's another question to ask.** That's proved, where another question is any pair that the rules above allow, and that's due or isn't waiting. It's also proved that a pair that's still needed is the question after five answers, unless one that has waited longer is, and that it comes back early only if no needed pair has waited longer. Later is disabled just when there's no other pair to ask, and otherwise brings a different one. With nothing put off, the questions are the usual ones. Keeping and forgetting the waiting pairs as the list changes is only tested. (later.stet, pool.stet)
+**A pair that's been put off isn't asked during its wait while there's another question to ask.** That's proved, but until the top is settled, only the top's questions count. So a pair can come back early, or Later can be disabled, while there are still questions to come for the release. With questions counted in that way, these are proved too:
 
-**Putting a pair off changes no answer, place or mark.** It's proved that the code for Later saves nothing, and doesn't use the browser's storage. That the answers, places and marks on the page depend only on the saved list, and so stay as they were, is only tested. (session.stet)
+- After five answers the pair is the next question, if it still needs asking, unless one that has waited longer goes first.
+- It comes back early only if all the other questions are waiting too, and it has waited longest.
+- Later is disabled just when there's no other pair to ask, and otherwise brings a different one.
+- With nothing put off, the questions are the usual ones.
+
+That an answer keeps the waiting pairs, and that any other change forgets them, is only tested. (later.stet, pool.stet)
+
+**Putting a pair off changes no answer, place or mark.** It's proved that Later saves nothing. That the answers, places and marks on the page stay as they were is only tested. (session.stet)
 
 **Ideas that haven't been put in order are unranked, and each idea appears exactly once.** It's proved that the board and the unranked list together hold each idea once, that the answers put the ranked ones in just the order that they're listed in, and that an idea whose place is certain is never unranked. One that no answer mentions is unranked, unless it's the only one. The board has every top place that a tie hasn't used up, and marks an idea's place as settled just when it's certain. (ranking.stet, places.stet)
 
-**No idea is given a place unless that place is certain, or only ideas added since it was certain could change it.** It's proved that adding ideas records just the places that are certain then, that a removal carries the other ideas' records over, and that answering, revising, withdrawing, renaming, resizing the top, setting a size or the capacity, and a paste with no new idea leave them alone. An uncertain idea is pencilled in just when the conditions under "Using it" hold. However the ranking is finished, the same ideas come before a ranked one, apart from any added since its record was made. (backlog.stet, certainty.stet, ranking.stet)
+**No idea is given a place unless that place is certain, or only ideas added since it was certain could change it.** When you add ideas, the page notes whose places are certain. It's proved that it notes just those, and that no other change to the list alters the notes, except that a removed idea's goes with it. It's also proved that an idea is pencilled in just when the conditions under "Using it" hold, and that further answers can move it only against ideas added since its note was made. (backlog.stet, certainty.stet, ranking.stet)
 
-**A revision that makes a circle shows a real one.** It's proved that there's a circle to show just when the revision can't finish. It has at least three links, which join up and aren't all ties. The first is the new answer, and the rest are answers in force that haven't been dropped. Each step removes only what was said about the pair that it replaces or drops, and each drop leaves fewer answers, so the circles run out. The chain that explains an order on an idea's sheet is proved real in the same way. (revision.stet, chain.stet)
+**A revision that makes a circle shows a real one.** It's proved that there's a circle to show just when the new answer contradicts the others. It has at least three links, which join up and aren't all ties. The first is the new answer, and the rest are answers in force that haven't been dropped. Replacing an answer or dropping a link removes only what was said about that pair, and each drop leaves fewer answers, so the circles run out. The chain that explains an order on an idea's sheet is proved real in the same way. (revision.stet, chain.stet)
 
-**A change loses nothing that it isn't about.** It's proved that adding ideas loses no idea or answer, and that an answer, a revision, a new title, size, capacity or number of places changes only its own part of the list. A paste changes only the sizes that were read from it. After a removal, the other ideas keep their titles, their sizes, the answers among them, and just the order that they had. What's saved, or kept for Undo, holds the whole list and is never refused when it's opened again. Writing it as JSON and storing it are only tested. (backlog.stet, removal.stet)
+**A change loses nothing that it isn't about.** It's proved that adding ideas loses no idea or answer, and that an answer, a revision, a new title, size, capacity or number of places changes only its own part of the list. A paste changes no size but those that were read from it. After a removal, the other ideas keep their titles, their sizes, the answers among them, and just the order that they had. The copy that's made for saving or for Undo holds the whole list, and always opens again. Getting that copy into the browser's storage and back is only tested. (backlog.stet, removal.stet)
 
-It's also proved that nothing calls `session.erase` until the person has said yes to a question. That it's the right question, and that no other code wipes the list, is only tested. The proofs about erasing, that Later saves nothing, and that the board is laid out from a well-numbered list, rest on Stet's experimental model of a page. (app.stet, places.stet)
+**"Start a new list" asks before it erases.** It's proved that it erases only after you've said yes to a question. That it's the right question, and that nothing else wipes the list, is only tested. (app.stet)
+
+Three of these proofs rest on Stet's experimental model of a page: that erasing asks first, that Later saves nothing, and that the board is given its ideas in order of place.
 
 ### What's checked as it runs
 
