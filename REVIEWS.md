@@ -1,5 +1,42 @@
 # Reviews
 
+## 2027-01-08, of 62524de
+
+Two small bugs. Neither loses anything or breaks a proved rule. The code hasn't changed since the review below, so its two bugs still stand, and I looked where it didn't.
+
+### What I tried
+
+All but the counts of questions was on the built page, in Chromium.
+
+- Starting a list on nine sizes of screen. Long titles, menus and a circle on a phone.
+- Enter and Space held on a button, keys with modifiers, and keys behind a sheet whose focused button has just gone. Double clicks whose second half lands on Drop or on "Remove this idea". None did anything unasked.
+- 120 random steps in the table of answers, searching, sorting, paging, revising and undoing. Each row's menu always changed that row's answer.
+- Titles with markup, right-to-left text and control characters, through a reload. Pasting the CSV's titles back in.
+- Killing the browser three times running, reopening several tabs at once, blocked storage, and a save that's cut short.
+- Counting the questions for 125 releases from sixty ideas, with even, mixed, lopsided and missing sizes. The most was 277, where ranking all sixty took 283. Adding 1, 10 or 30 ideas to a ranked list took no more than I'd expect.
+- 300 equal ideas with long titles, and removing the one that tied them together. No step that I timed took over 0.3 s.
+
+### Bugs
+
+**1. On a phone, "Start comparing" leaves the first question off the screen.**
+
+- Input: on a screen of 375 by 667, scroll down to "Try a sample list" and tap it. Then tap "Start comparing". A pasted list does the same.
+- Right: the first question is in view, since comparing is what she asked to start.
+- Seen: the page stays scrolled down by 520 pixels. It shows the capacity, five places that are "Still open" and "You answered 0 pairs". Both ideas, Equal and Later are above the screen, and nothing says to scroll up. Neither title was in view on any of the six phone screens that I tried, up to 390 by 844.
+
+**2. After a crash, a second tab can report that a change was refused, when none was made.** This one does little harm, since every answer comes back.
+
+- Input: paste A to H with eight places, and answer twice. Wait seven seconds, answer three more, and kill the browser. Start it again, with the page in two or three tabs at once.
+- Right: each tab has the five answers, and no warning, as when just one is opened.
+- Seen: each has the five answers, but one says "The list has changed in another tab, so that wasn't done." She hasn't touched it, so it reads as if her work wasn't recovered. It depends on timing: I saw it in one of four tries with two tabs, and four of four with three.
+
+### For the owner to decide
+
+- **A long title moves Later, and puts an answer where it was.** At 1280 by 800, paste "Dark mode", "Work offline", a user story of 118 characters and "Calendar sync". Click the word Later, and a second or two afterwards click the same spot. Later has moved down 100 pixels, so that click answers for the story. The page does report the answer, and Undo takes it back.
+- **Some titles don't survive a trip through the CSV.** It writes "24/7" and "@mentions" with a ' in front, so that a spreadsheet leaves them alone. If they're pasted back like that with estimates, "'24/7" and "'@mentions" are added as new ideas, and the originals get no size.
+- **A damaged save isn't mended from the spare copy.** I cut the saved list short by hand. The page said that it couldn't be read, though the spare was whole, and starting a new list then overwrote the spare. I found no way for the page to do such damage itself.
+- **Enter can swap the idea that's being compared.** Rank "Search filters", "Search" and "Tags", open Tags, and type "Search" under "How does it compare with…". The sheet explains Search, but Enter changes that to "Search filters".
+
 ## 2027-01-08, of 53c3f54
 
 Two small bugs. Neither breaks a proved rule or a rule of Later.
