@@ -5,6 +5,8 @@ import test_tabs { BrowserTab, TabStorageArea, css, open_tab }
 import ./rules/answer { Answer }
 import ./rules/backlog { Snapshot, Top }
 
+pub const sixteen = "A B C D E F G H I J K L M N O P"
+
 pub fn start_with(list: Str, top: Int, capacity: Str = "") -> BrowserTab {
   tab = open_tab("/")
   tab.type("Paste your ideas", list.replace(" ", "\n"))

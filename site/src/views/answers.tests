@@ -1,5 +1,5 @@
-import test_tabs { css, open_tab, role, wait }
-import ../steps { answers_listed, asked, change_answer, open_answers, pick, start_with }
+import test_tabs { BrowserTab, css, open_tab, role, wait }
+import ../steps { answers_listed, asked, change_answer, open_answers, pick, sixteen, start_with }
 
 with test_tabs
 
@@ -63,4 +63,23 @@ test "however the answers shift, an open menu is about the pair that it was open
   offers = tab.texts(role(:menuitem)).filter(it => it.starts_with("Put"))
   expect offers.all(it => it == "Put “{first}” first" or it == "Put “{second}” first")
   expect offers.is_empty() == (tab.count(css("td", text: first)) == 0)
+}
+
+// Whether nothing in the table is cut off, or has to be scrolled to sideways.
+fn table_fits(tab: BrowserTab) -> Bool {
+  sheet = tab.bounding_box(css(".details"))
+  not tab.overflows_horizontally(css("html, .details, div:has(> table), tbody td"))
+    and tab.bounding_boxes(css("tbody button"))
+      .all(it => sheet.x <= it.x and it.x + it.width <= sheet.x + sheet.width)
+}
+
+test "every Change button shows whole" {
+  tab = start_with(sixteen, 16)
+  for _ in 0..20 { tab.press("left") }
+
+  open_answers(tab)
+  for width in [960, 375, 930] {
+    tab.resize(width, 700)
+    expect table_fits(tab)
+  }
 }
