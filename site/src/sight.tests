@@ -38,3 +38,56 @@ test "a key shows a question that has been scrolled away, and does nothing else"
   expect tab.is_visible("Answers (0)")
   expect asked(tab) == ["A", "B"] and is_in_view(tab, css(".idea"), 700)
 }
+
+// Where the focus is, and a key that answers or puts off the question from there.
+fn each_key() -> (Text, Text) {
+  match each(0..3) {
+    0 => (css(".title", text: "P"), each("left", "right", "=", "l"))
+    1 => (css("[role=tab]:first-child"), each("=", "l"))
+    else => (css(each(".pick.left", ".equal", ".pick.right", ".later")), each("enter", "space"))
+  }
+}
+
+test "no key acts on a question that's out of sight, whatever has the focus" {
+  set_time_limit(2m)
+  tab = start_with(sixteen, 16)
+  tab.resize(1280, 500)
+  (focus, key) = each_key()
+  tab.focus(focus)
+  scroll_until(tab, css(".left .idea"), -100.0)
+  tab.press(key)
+  expect tab.is_visible("Answers (0)")
+  expect asked(tab) == ["A", "B"] and is_in_view(tab, css(".idea"), 500)
+  tab.press(key)
+  expect asked(tab) == ["C", "D"]
+}
+
+// How much of the more visible title is in a window of this height.
+fn pixels_showing(tab: BrowserTab, height: Int) -> F64 {
+  tab.bounding_boxes(css(".idea"))
+      .map(it => min(it.y + it.height, F64(height)) - max(it.y, 0.0))
+      .max()
+    else panic("there's no question")
+}
+
+test "a key answers if either title can be read, however long they are and wherever the page is" {
+  set_time_limit(2m)
+  long = "Supercalifragilistic".repeat(20)
+  tab = start_with(each("X Y", "{long} Y", "X {long}") + " {sixteen}", 16)
+  (width, height) = each((1280, 700), (375, 667), (640, 200))
+  tab.resize(width, height)
+
+  // The titles go from below the window or inside it to above it.
+  for distance in [0.0, 150.0, 250.0, 350.0, 600.0, 1500.0] {
+    tab.scroll_by(css("html"), 0.0, -9999.0)
+    tab.scroll_by(css("html"), 0.0, distance)
+    showing = pixels_showing(tab, height)
+    tab.press("left")
+    if tab.is_visible("Answers (1)") {
+      expect showing > 0.0
+      tab.press("ctrl+z")
+    } else {
+      expect showing < 16.0 and pixels_showing(tab, height) >= 16.0
+    }
+  }
+}

@@ -1,5 +1,7 @@
 import test_tabs { BrowserTab, css, open_tab, role, wait }
-import ../steps { answers_listed, asked, change_answer, open_answers, pick, sixteen, start_with }
+import ../steps {
+  answers_listed, asked, change_answer, open_answers, pick, sixteen, start_saved, start_with,
+}
 
 with test_tabs
 
@@ -79,6 +81,20 @@ test "every Change button shows whole" {
 
   open_answers(tab)
   for width in [960, 375, 930] {
+    tab.resize(width, 700)
+    expect table_fits(tab)
+  }
+}
+
+test "the table fits its box at every width, whatever its rows say" {
+  set_time_limit(2m)
+  title = each("A", "Supercalifragilistic".repeat(6))
+  tab = start_saved("{title} B C D {title}2", "{title}>B B>C C={title}2 C>D", 5)
+  tab.click(css(".title", text: "B"))
+  tab.click("Remove this idea")
+  open_answers(tab)
+  expect tab.has_text(css("tbody"), "through a removed idea")
+  for width in 320..=1280 by 16 {
     tab.resize(width, 700)
     expect table_fits(tab)
   }
