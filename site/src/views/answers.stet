@@ -22,6 +22,7 @@ pub view Answers() {
   <data_table.Search table={@table} label="Search the answers"/>
   <data_table.Table
     table={@table}
+    class="answers"
     label="Answers"
     empty="Your answers will be listed here, to look over or change."
   >
