@@ -10,6 +10,8 @@ It's one web page with no server, written in Stet. Stet's pages are experimental
 2. Pick left, right or equal, by pointer or with the keys ←, → and =. Press Later, or L, to put off a hard pair.
 3. Copy the ranking, or download it as CSV.
 
+While neither of the question's titles is on the screen, no key answers it or puts it off. The key brings the question into view instead. That goes for ←, →, = and L, and for Enter or Space on one of the question's buttons.
+
 An idea is ranked when its place is certain: your answers put it before, after or equal to every other idea. Until then it's unranked, with the range of places that it could take, and a top place that nobody holds is "Still open". The copied text and the CSV say the same as the page.
 
 You can add ideas at any time, and they're slotted into the order. So that this doesn't blank the order, an idea whose place was certain then stays **pencilled in**, with a dashed outline and how far it may fall. That lasts while it could still make the top, and the only ideas that it's in no order with are ones added since. It outlasts a reload, and Undo and Redo bring it back. An idea that no answer mentions is always unranked, unless it's the only one.

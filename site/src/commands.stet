@@ -1,6 +1,7 @@
 // The keyboard's shortcuts.
 import widgets/shortcuts { Command }
 import ./session { Choice }
+import ./sight
 
 type Action = choose(Choice) | put_off | undo | redo
 
@@ -20,8 +21,8 @@ pub view KeysHelp() { <shortcuts.Sheet commands={commands}/> }
 pub fn press(key: KeyEvent) {
   match @listener.press(key, commands) else return {
     // A key that's held down would answer or put off questions that nobody has read.
-    :choose(choice) => if not key.repeat { session.choose(choice) }
-    :put_off => if not key.repeat { session.put_off() }
+    :choose(choice) => if not key.repeat and sight.admit_key() { session.choose(choice) }
+    :put_off => if not key.repeat and sight.admit_key() { session.put_off() }
     :undo => session.step_back()
     :redo => session.step_forward()
   }

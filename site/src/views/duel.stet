@@ -2,6 +2,7 @@
 import widgets/shortcuts { KeyCaps }
 import ../rules/later { Turn }
 import ../session { Choice, News }
+import ../sight
 import ../words { ordinal, sentence }
 
 pub view Duel(turn: Turn) {
@@ -14,7 +15,9 @@ pub view Duel(turn: Turn) {
     </header>
     <div class="cards">
       <button class="plain pick left" on.click={click(event, :left)}>
-        <span class="idea" key={pair.left}>{session.titles[pair.left]}</span>
+        <span id={sight.left_title_id} class="idea" key={pair.left}>
+          {session.titles[pair.left]}
+        </span>
         <KeyCaps keys="left"/>
       </button>
       <button class="plain equal" aria-label="They're equal" on.click={click(event, :equal)}>
@@ -22,7 +25,9 @@ pub view Duel(turn: Turn) {
         <KeyCaps keys="="/>
       </button>
       <button class="plain pick right" on.click={click(event, :right)}>
-        <span class="idea" key={pair.right}>{session.titles[pair.right]}</span>
+        <span id={sight.right_title_id} class="idea" key={pair.right}>
+          {session.titles[pair.right]}
+        </span>
         <KeyCaps keys="right"/>
       </button>
     </div>
@@ -73,8 +78,15 @@ fn click(event: PointerEvent, choice: Choice) {
   if is_deliberate(event) { session.choose(choice) }
 }
 
-// The second half of a double click would answer or put off a question that nobody has read.
-fn is_deliberate(event: PointerEvent) -> Bool { event.click_count != 2 }
+// Some clicks would answer or put off a question that nobody has read.
+fn is_deliberate(event: PointerEvent) -> Bool {
+  match event.click_count {
+    // Enter or Space, on a button that may have been scrolled away since it got the focus.
+    0 => sight.admit_key()
+    2 => false
+    else => true
+  }
+}
 
 fn report(news: News) -> Text {
   said = sentence(news.given, session.titles)

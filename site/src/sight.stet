@@ -1,0 +1,38 @@
+// Whether the question is on the screen, and how to get it there.
+import browser
+import page
+import ./session
+
+pub const left_title_id: Literal = "left-title"
+pub const right_title_id: Literal = "right-title"
+
+// This many pixels at the edge of a title can show with no letter to be made out.
+const sliver = 8.0
+
+// A key may act only on a question that's in sight. If it isn't, this shows it and returns false.
+pub fn admit_key() -> Bool {
+  if session.turn is none { return false }
+  if is_in_sight(left_title_id) or is_in_sight(right_title_id) { return true }
+  show_question()
+  false
+}
+
+// The question is at the top of the page, but a short window may end above its titles.
+pub fn show_question() {
+  Window.scroll("html", 0, 0)
+  Window.scroll_into_view(right_title_id)
+  Window.scroll_into_view(left_title_id)
+}
+
+fn is_in_sight(id: Str) -> Bool {
+  title = page.rect(page.id_selector(id)) else return false
+
+  // This is less than the window after a pinch, or under a keyboard.
+  shown = window.visual_viewport else panic("a page that hears a key has a viewport")
+  title.overlaps(page.Rect {
+    x: shown.offset_left,
+    y: shown.offset_top + sliver,
+    width: shown.width,
+    height: shown.height - 2.0 * sliver,
+  })
+}
