@@ -1,5 +1,5 @@
 // The question has to be on the screen. These need a layout, so they run in Chromium.
-import test_tabs { BrowserTab, css }
+import test_tabs { BrowserTab, css, open_tab }
 import ./steps { asked, open_answers, sixteen, start_with }
 
 with test_tabs
@@ -90,4 +90,20 @@ test "a key answers if either title can be read, however long they are and where
       expect showing < 16.0 and pixels_showing(tab, height) >= 16.0
     }
   }
+}
+
+const whole_question = ".idea, .equal, .later"
+
+test "on a phone, starting a list shows all of its first question" {
+  (width, height) = each((375, 667), (390, 844))
+  tab = open_tab("/")
+  tab.resize(width, height)
+  if each(true, false) {
+    tab.tap("Try a sample list")
+  } else {
+    tab.paste("Paste your ideas", "A\nB\nC\nD\nE\nF\nG\nH")
+  }
+
+  tab.tap("Start comparing")
+  expect is_in_view(tab, css(whole_question), height)
 }
