@@ -1,5 +1,5 @@
 // The question has to be on the screen. These need a layout, so they run in Chromium.
-import test_tabs { BrowserTab, css, open_tab }
+import test_tabs { BrowserTab, css, open_tab, wait }
 import ./steps { asked, open_answers, sixteen, start_with }
 
 with test_tabs
@@ -106,4 +106,25 @@ test "on a phone, starting a list shows all of its first question" {
 
   tab.tap("Start comparing")
   expect is_in_view(tab, css(whole_question), height)
+}
+
+test "however a list takes the form's place, and in any window, its question is in view" {
+  set_time_limit(2m)
+  (width, height) = each((320, 568), (667, 375), (1280, 400), (640, 200))
+  tab = open_tab("/")
+  tab.resize(width, height)
+  tab.paste("Paste your ideas", sixteen.replace(" ", "\n"))
+  tab.focus("How many top places matter?")
+  tab.scroll_by(css("html"), 0.0, 9999.0)
+  list = `{"titles":["A","B","C","D","E","F","G","H"],"answers":[],"top":8}`
+  match each(0..4) {
+    0 => tab.click("Start comparing")
+    1 => tab.press("enter")
+    // It's started in another tab, or put back after a crash.
+    2 => tab.store(:local, "backlog", list)
+    else => tab.store(:unsent, "spare", list)
+  }
+
+  wait(1s)
+  expect asked(tab) == ["A", "B"] and is_in_view(tab, css(".idea"), height)
 }
