@@ -10,7 +10,7 @@ It's one web page with no server, written in Stet. Stet's pages are experimental
 2. Pick left, right or equal, by pointer or with the keys ←, → and =. Press Later, or L, to put off a hard pair.
 3. Copy the ranking, or download it as CSV.
 
-While neither of the question's titles is on the screen, no key answers it or puts it off. The key brings the question into view instead. That goes for ←, →, = and L, and for Enter or Space on one of the question's buttons.
+Starting a list shows its first question. While neither of the question's titles is on the screen, no key answers it or puts it off. The key brings the question into view instead. That goes for ←, →, = and L, and for Enter or Space on one of the question's buttons.
 
 An idea is ranked when its place is certain: your answers put it before, after or equal to every other idea. Until then it's unranked, with the range of places that it could take, and a top place that nobody holds is "Still open". The copied text and the CSV say the same as the page.
 

@@ -3,11 +3,21 @@ import widgets/toasts
 import widgets/tooltips
 import ./commands
 import ./session
+import ./sight
 import ./views/setup { Setup }
 import ./views/workspace { Workspace }
 
 // Erasing the list can't be undone, so no control does it without asking.
 claim before session.erase(_) { dialog.confirm returned true }
+
+// A list that takes the form's place would otherwise be scrolled as far as the form was.
+task show_first_question {
+  loop {
+    await until session.titles.is_empty()
+    await until not session.titles.is_empty()
+    sight.show_question()
+  }
+}
 
 view Page() {
   <div on.keydown={commands.press(event)}>
