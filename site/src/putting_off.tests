@@ -150,6 +150,25 @@ test "Later is within reach on a small phone, and nothing moves when a pair come
   expect tab.bounding_box("Later") == later and tab.bounding_box(css(".pick.left")) == card
 }
 
+test "a second click where Later was puts off a pair with a long title too" {
+  story = "As a team lead I want to export every timesheet for a month to PDF so that I can send it to finance without any retyping"
+  tab = open_tab("/")
+  (width, height) = each((1280, 800), (960, 700), (375, 667))
+  tab.resize(width, height)
+  tab.paste("Paste your ideas", "Dark mode\nWork offline\n{story}\nCalendar sync")
+  tab.type("How many top places matter?", "4")
+  tab.click("Start comparing")
+  later = tab.bounding_box("Later")
+  tab.point_at("Later", later.width / 3.0, later.height / 2.0)
+  tab.pointer_down()
+  tab.pointer_up()
+  expect asked(tab) == [story, "Calendar sync"]
+  wait(2s)
+  tab.pointer_down()
+  tab.pointer_up()
+  expect tab.is_visible("Answers (0)") and asked(tab) != [story, "Calendar sync"]
+}
+
 test "a reload, a size, or an answer that's undone forgets the waiting pair" {
   tab = start_with(eight, 8)
   tab.click("Later")
