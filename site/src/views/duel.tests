@@ -1,4 +1,4 @@
-import test_tabs { css, open_tab }
+import test_tabs { BoundingBox, css, open_tab, wait }
 import ../steps { asked, open_answers, pick, start_with }
 
 with test_tabs
@@ -93,4 +93,33 @@ test "no key answers from inside a menu" {
   if each(false, true) { tab.press("down") }
   tab.press(each("left", "right", "="))
   expect tab.is_visible("Answers (1)")
+}
+
+fn is_inside(inner: BoundingBox, outer: BoundingBox) -> Bool {
+  outer.x <= inner.x
+    and inner.x + inner.width <= outer.x + outer.width
+    and outer.y <= inner.y
+    and inner.y + inner.height <= outer.y + outer.height
+}
+
+test "Later and Equal stay where they are whatever the titles, and each title shows in full" {
+  set_time_limit(2m)
+  long = each("Export-it-all-".repeat(9), "Supercalifragilistic".repeat(30))
+  tab = start_with("{long} B C D E {long}2", 6)
+  (width, height) = each((1280, 1000), (960, 700), (560, 700), (375, 667), (320, 568))
+  tab.resize(width, height)
+
+  // A page that's scrolled can also be moved by getting shorter.
+  tab.scroll_by(css("html"), 0.0, each(0.0, 120.0))
+  controls = tab.bounding_boxes(css(".later, .equal"))
+  for key in ["l", "l", "right", "=", "l", "left", "left", "left"] {
+    tab.press(key)
+    wait(1s)
+    expect tab.bounding_boxes(css(".later, .equal")) == controls
+    for side in ["left", "right"] {
+      (title, card) = (css(".{side} .idea"), css(".pick.{side}"))
+      expect is_inside(tab.bounding_box(title), tab.bounding_box(card))
+      expect not tab.overflows_horizontally(title)
+    }
+  }
 }
