@@ -41,6 +41,8 @@ Sizes and the capacity are saved, shared and undone like any other change, and a
 
 Several pairs can wait at once. Of those that are due, the one that has waited longest goes first, and if there's nothing else to ask, the one that has waited longest comes back early. Putting a pair off again starts its wait afresh. Later is disabled when the pair on show is the only one left to ask. Going round a pair takes a few more questions: the top ten of sixty takes about 125 if you put off one in ten.
 
+Later is above the two ideas, so that it stays where it is while their cards grow to show long titles in full. Equal stays put too, and on a phone it's also above them.
+
 Later isn't an answer, or a step for Undo. A held key or the second click of a double click puts nothing off. Waiting pairs belong to the tab, and aren't saved. A reload, Undo, Redo, or any change to the list other than answering a question in this tab forgets them.
 
 ### Running it

@@ -5,6 +5,7 @@ import ./session
 
 pub const left_title_id: Literal = "left-title"
 pub const right_title_id: Literal = "right-title"
+pub const first_line_id: Literal = "first-line"
 
 // This many pixels at the edge of a title can show with no letter to be made out.
 const sliver = 8.0
@@ -17,11 +18,11 @@ pub fn admit_key() -> Bool {
   false
 }
 
-// The question is at the top of the page, but a short window may end above its titles.
+// The question is at the top of the page, but a short window may end above its titles. Scrolling
+// to all of a long one would take Later off the screen.
 pub fn show_question() {
   Window.scroll("html", 0, 0)
-  Window.scroll_into_view(right_title_id)
-  Window.scroll_into_view(left_title_id)
+  Window.scroll_into_view(first_line_id)
 }
 
 fn is_in_sight(id: Str) -> Bool {

@@ -1,6 +1,6 @@
 // The question has to be on the screen. These need a layout, so they run in Chromium.
 import test_tabs { BrowserTab, css, open_tab, wait }
-import ./steps { asked, open_answers, sixteen, start_with }
+import ./steps { asked, open_answers, sixteen, start_saved, start_with }
 
 with test_tabs
 
@@ -73,7 +73,7 @@ fn pixels_showing(tab: BrowserTab, height: Int) -> F64 {
 test "a key answers if either title can be read, however long they are and wherever the page is" {
   set_time_limit(2m)
   long = "Supercalifragilistic".repeat(20)
-  tab = start_with(each("X Y", "{long} Y", "X {long}") + " {sixteen}", 16)
+  tab = start_saved(each("X Y", "{long} Y", "X {long}") + " {sixteen}", "O>P", 16)
   (width, height) = each((1280, 700), (375, 667), (640, 200))
   tab.resize(width, height)
 
@@ -83,7 +83,7 @@ test "a key answers if either title can be read, however long they are and where
     tab.scroll_by(css("html"), 0.0, distance)
     showing = pixels_showing(tab, height)
     tab.press("left")
-    if tab.is_visible("Answers (1)") {
+    if tab.is_visible("Answers (2)") {
       expect showing > 0.0
       tab.press("ctrl+z")
     } else {
@@ -106,6 +106,16 @@ test "on a phone, starting a list shows all of its first question" {
 
   tab.tap("Start comparing")
   expect is_in_view(tab, css(whole_question), height)
+}
+
+test "a first title that's taller than the window starts in view, with Equal and Later" {
+  long = "Supercalifragilistic".repeat(40)
+  tab = open_tab("/")
+  tab.resize(375, 667)
+  tab.paste("Paste your ideas", each("{long}\nB", "A\n{long}"))
+  tab.tap("Start comparing")
+  expect is_in_view(tab, css(".equal, .later"), 667)
+  expect tab.bounding_boxes(css(".idea")).all(it => 0.0 <= it.y <= 600.0)
 }
 
 test "however a list takes the form's place, and in any window, its question is in view" {

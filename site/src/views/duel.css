@@ -11,7 +11,8 @@ h2 { flex: none; font-size: 2.1rem }
 .cards { position: relative; display: grid; grid-template-columns: repeat(2, minmax(0, 1fr)); gap: 1rem }
 .pick {
   display: grid;
-  grid-template: 1fr auto / minmax(0, 1fr);
+  /* A short title stays near the top, however tall the other one makes the cards. */
+  grid-template: minmax(8.4rem, max-content) 1fr / minmax(0, 1fr);
   place-items: center;
   gap: 0.75rem;
   min-height: 14rem;
@@ -26,7 +27,7 @@ h2 { flex: none; font-size: 2.1rem }
 .left { color: var(--left); background: var(--left-wash) }
 .right { color: var(--right); background: var(--right-wash) }
 .pick :global(kbd kbd) { min-width: 1.9rem; height: 1.6rem; border-color: currentColor; background: none; color: inherit; font-size: 1rem }
-.pick :global(.shortcut) { color: inherit; opacity: 0.75 }
+.pick :global(.shortcut) { align-self: end; color: inherit; opacity: 0.75 }
 .pick:active, .equal:active { scale: 0.98 }
 
 .idea {
@@ -37,12 +38,13 @@ h2 { flex: none; font-size: 2.1rem }
   overflow-wrap: anywhere;
   animation: deal 0.22s ease-out;
 }
+.first-line { scroll-margin: 5rem }
 @keyframes deal { from { opacity: 0; translate: 0 0.75rem } }
 
 .equal {
   position: absolute;
   z-index: 1;
-  inset: 0;
+  inset: 4.75rem 0 auto;
   display: grid;
   place-content: center;
   justify-items: center;
@@ -59,12 +61,12 @@ h2 { flex: none; font-size: 2.1rem }
   cursor: pointer;
 }
 
-.later { justify-self: center; margin-block: -0.5rem; color: var(--muted-foreground); font-weight: 400; touch-action: manipulation }
+.later { justify-self: center; margin-block: -0.75rem 0; color: var(--muted-foreground); font-weight: 400; touch-action: manipulation }
 
 /* It sits on the top edge of the cards' row, so that nothing moves when a pair comes back. */
 .returned {
   position: absolute;
-  grid-row: 2;
+  grid-row: 3;
   top: 0;
   left: 50%;
   translate: -50% -50%;
@@ -92,7 +94,8 @@ h2 { flex: none; font-size: 2.1rem }
   .cards { gap: 0.6rem }
   .cards :global(kbd), .later :global(.shortcut) { display: none }
   .pick { min-height: 11rem; padding: 1rem 0.75rem; gap: 0 }
-  .equal { position: static; grid-area: 2 / 1 / 3 / 3; width: 100%; height: 2.75rem; border-radius: 1rem; box-shadow: none }
+  .equal { position: static; grid-area: 1 / 1 / 2 / 3; width: 100%; height: 2.75rem; border-radius: 1rem; box-shadow: none }
   .later { width: 100%; height: 2.75rem; margin-block: -0.4rem; border: 1px solid var(--rule); border-radius: 1rem }
+  .returned { top: 3.75rem }
   .news { min-height: 3em }
 }

@@ -13,9 +13,20 @@ pub view Duel(turn: Turn) {
       <h2>"Which comes first?"</h2>
       <Race/>
     </header>
+    // The cards grow with their titles, so a button below them would move.
+    <button
+      class="ghost later"
+      aria-label="Later"
+      disabled={not turn.can_put_off}
+      on.click={if is_deliberate(event) { session.put_off() }}
+    >
+      "Later"
+      <KeyCaps keys="l"/>
+    </button>
     <div class="cards">
       <button class="plain pick left" on.click={click(event, :left)}>
         <span id={sight.left_title_id} class="idea" key={pair.left}>
+          <span id={sight.first_line_id} class="first-line"></span>
           {session.titles[pair.left]}
         </span>
         <KeyCaps keys="left"/>
@@ -31,15 +42,6 @@ pub view Duel(turn: Turn) {
         <KeyCaps keys="right"/>
       </button>
     </div>
-    <button
-      class="ghost later"
-      aria-label="Later"
-      disabled={not turn.can_put_off}
-      on.click={if is_deliberate(event) { session.put_off() }}
-    >
-      "Later"
-      <KeyCaps keys="l"/>
-    </button>
     <div role="status">
       if turn.was_put_off { <p class="returned">"You put this pair off earlier"</p> }
       <p class="news">

@@ -1,5 +1,5 @@
-import test_tabs { BoundingBox, css, open_tab, wait }
-import ../steps { asked, open_answers, pick, start_with }
+import test_tabs { BoundingBox, css, open_tab }
+import ../steps { asked, open_answers, pick, start_saved, start_with }
 
 with test_tabs
 
@@ -105,16 +105,14 @@ fn is_inside(inner: BoundingBox, outer: BoundingBox) -> Bool {
 test "Later and Equal stay where they are whatever the titles, and each title shows in full" {
   set_time_limit(2m)
   long = each("Export-it-all-".repeat(9), "Supercalifragilistic".repeat(30))
-  tab = start_with("{long} B C D E {long}2", 6)
+  tab = start_saved("{long} B C D E {long}2 Y Z", "Y>Z", 8)
   (width, height) = each((1280, 1000), (960, 700), (560, 700), (375, 667), (320, 568))
   tab.resize(width, height)
-
-  // A page that's scrolled can also be moved by getting shorter.
+  tab.set_reduced_motion(true)
   tab.scroll_by(css("html"), 0.0, each(0.0, 120.0))
   controls = tab.bounding_boxes(css(".later, .equal"))
   for key in ["l", "l", "right", "=", "l", "left", "left", "left"] {
     tab.press(key)
-    wait(1s)
     expect tab.bounding_boxes(css(".later, .equal")) == controls
     for side in ["left", "right"] {
       (title, card) = (css(".{side} .idea"), css(".pick.{side}"))
@@ -122,4 +120,13 @@ test "Later and Equal stay where they are whatever the titles, and each title sh
       expect not tab.overflows_horizontally(title)
     }
   }
+}
+
+test "Later stays where it is when a scrolled page loses the long title that made it scroll" {
+  tab = start_with("{"Export-it-all-".repeat(12)} B C D", 4)
+  tab.resize(1280, 900)
+  tab.scroll_by(css("html"), 0.0, 120.0)
+  later = tab.bounding_box("Later")
+  tab.press("l")
+  expect later.y < 100.0 and asked(tab) == ["C", "D"] and tab.bounding_box("Later") == later
 }

@@ -1,4 +1,6 @@
 .workspace { max-width: 78rem; margin: auto; padding: 0 clamp(0.75rem, 3vw, 2rem) 3rem }
+/* Without room to scroll past Later and Equal, shorter titles could pull the page down under the pointer. */
+.workspace:has(:global(.duel)) { min-height: calc(100dvh + 22rem) }
 
 main {
   display: grid;
