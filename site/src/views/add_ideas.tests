@@ -151,3 +151,18 @@ test "sizes can be pasted over a full list" {
   expect tab.is_visible("Changed 1 size. Your answers all still stand.")
   expect unranked(tab).last() == "#299 8 points 1st–300th"
 }
+
+test "estimates that can't be used double no idea, and leave its size alone" {
+  tab = start_with("Search|2 Export Tags", 3)
+  pick(tab, "Search Search Export")
+  tab.click("Add ideas")
+  tab.paste("New ideas", "Search\t0.5\nTags\t?")
+  expect tab.is_disabled("Add to the list")
+  tab.paste("New ideas", "\nExport\t3")
+  expect tab.texts(css(".found")) == [
+    "0 ideas, 1 size to change, leaving out 2 repeats. Can't use 2 estimates, since a size is a whole number from 1 to 999.",
+  ]
+  tab.click("Add to the list")
+  expect places(tab) == ["1 Search 2 points", "2 Export 3 points", "3 Tags"]
+  expect asked(tab).is_empty() and unranked(tab).is_empty()
+}

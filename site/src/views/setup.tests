@@ -1,5 +1,5 @@
 import test_tabs { css, open_tab }
-import ../steps { start_with, unranked_titles }
+import ../steps { entries, start_with, unranked_titles }
 
 with test_tabs
 
@@ -48,4 +48,15 @@ test "a list that's half typed outlasts a reload" {
   tab.type("Paste your ideas", "Search\nExport")
   tab.reload()
   expect tab.value("Paste your ideas") == "Search\nExport"
+}
+
+test "a new list's estimates stay out of its titles, whether or not they can be used" {
+  tab = open_tab("/")
+  tab.paste("Paste your ideas", "A | 3\nE | 0\nF | 2.5\nG | 1000\nH | XL\nWindows 11\n| ?")
+  found = tab.texts(css(".found"))
+  tab.click("Start comparing")
+  expect entries(tab) == ["A 3 points", "E", "F", "G", "H | XL", "Windows 11"]
+  expect found == [
+    "6 ideas (1 with a size). Can't use 3 estimates, since a size is a whole number from 1 to 999.",
+  ]
 }
