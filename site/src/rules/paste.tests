@@ -95,3 +95,60 @@ test "a repeat's size replaces the earlier one, and a repeat with none leaves it
   expect pasted.titles == ["C"] and [0, 1, 2].map(idea => pasted.sizes[idea]) == [4, 2, 3]
   expect pasted.count_resized([4, none]) == 1
 }
+
+type Digit = u8 where it <= 9
+type Figure = digit(Digit) | full_stop | comma
+type Figures = List<Figure> where it.size <= 3
+type Estimate = unknown | whole(u16) | figures(before: Figures, digit: Digit, after: Figures)
+
+table Idea | title: Str {
+  search   | "Search"
+  windows  | "Windows 11"
+  shirts   | "Shirts | XL"
+  why      | "Why?"
+}
+
+table Layout | before: Str  | after: Str {
+  bar        | "|"          | ""
+  spaced_bar | " | "        | " "
+  cell       | "\t"         | "\r"
+  far_cell   | "\t\t\u{a0}" | "\u{200b}\t\t"
+}
+
+data Row { idea: Idea, layout: Layout, estimate: Estimate }
+
+fn write_estimate(estimate: Estimate) -> Text {
+  match estimate {
+    :unknown => "?"
+    :whole(number) => "{number}"
+    :figures(before, digit, after) => "{write_figures(before)}{digit}{write_figures(after)}"
+  }
+}
+
+fn write_figures(figures: Figures) -> Text {
+  figures
+    .map(it => match it {
+      :digit(digit) => "{digit}"
+      :full_stop => "."
+      :comma => ","
+    })
+    .join("")
+}
+
+test "estimates never change which ideas a paste has, and only a valid one gives a size" (
+  known: Set<Idea>,
+  rows: List<Row>,
+) {
+  existing: List<Text> = Idea.all.filter(it => known.has(it)).map(it => "{it.title}")
+  var titles = copy existing, sizes = Map<Size, Points>(), text = ""
+  for row in rows {
+    estimate = write_estimate(row.estimate)
+    text.add("{row.idea.title}{row.layout.before}{estimate}{row.layout.after}\n")
+    if not titles.has(row.idea.title) { titles.push(row.idea.title) }
+    idea = titles.find(row.idea.title) else panic("that title was just added")
+    if Points.of(estimate.to_int() else 0) is some(points) { sizes[idea] = points }
+  }
+
+  pasted = read_list(text, existing)
+  expect existing + pasted.titles == titles and pasted.sizes == sizes
+}
