@@ -26,6 +26,14 @@ Ideas that you've typed but not yet added outlast a reload, and go when the tab 
 
 An idea may have a **size**, from 1 to 999 points. Set or clear it on the idea's sheet, or end a pasted line with a tab or "|" and then the size. A repeated title adds no idea, but its size replaces the earlier one, so estimates can be pasted over a ranked list, even a full one. A paste with no new idea pencils nothing in.
 
+What follows a pasted line's last tab or "|", spaces aside, is an **estimate** if it's "?", or digits with any full stops or commas. An estimate is never part of the title. One that isn't a valid size, such as 0.5 or 1000, gives no size and leaves any earlier size alone, and the box says how many it can't use.
+
+Pasting has these limits, and each can make a second idea out of one that's already there:
+
+- Any other ending, such as "XL" or "3 days", is part of the title.
+- A spreadsheet's cell with a line break in it becomes two ideas.
+- The CSV puts a ' before some titles, such as "24/7" and "@mentions", so that a spreadsheet leaves them alone. That ' stays if they're pasted back.
+
 The release may have a **capacity**, from 1 to 99,999 points. In a finished ranking, an idea fits when its size, with those of all the ideas before it or equal to it, comes to no more than that. While there's a capacity, each idea has one mark, which gives it no place:
 
 - **No size,** or **Too big** if its size alone exceeds the capacity. These are passed over: they take no room and block nothing.
@@ -118,7 +126,7 @@ A change is stopped if it names an idea that isn't there, takes the list past 30
 - **The second click of a double click answers nothing.** Any quick clicks after that do.
 - **A pasted line with a size and no title is left out,** like a blank line. A spreadsheet's row of totals is one.
 - **Only the last tab or "|" counts,** so "A | 3 | 5" is "A | 3" with 5 points. Empty cells after a size count as spaces.
-- **A title that was saved as "Dark mode | 5" stays a title,** and so does one that's typed as a new title.
+- **A title that was saved as "Dark mode | 5" stays a title,** and so does one that's typed as a new title. The same goes for "Search | 0.5".
 - **A paste that would change nothing can't be added,** as when all its sizes are already there.
 - **A size or a capacity is kept once you press Set or Enter.** A blank field clears it, and "1,200" reads as 1200.
 - **Starting a new list clears the capacity.**

@@ -1,12 +1,17 @@
-// Reads a pasted list, which has one idea on each line, and perhaps its size.
+// Reads a pasted list, which has one idea on each line, and perhaps an estimate.
 import unicode
-import ./points { Points, max_points, read_points }
+import ./points { Points, is_padding, max_points, read_points }
 
 // The last is the bullet of the Symbol font, which word processors use.
 const bullets = "-*•–·◦▪●○■☐☑☒\u{f0b7}"
 
 // `sizes` goes by each idea's position, once the new titles have been put after the existing ones.
-pub data Pasted { titles: List<Text> = [], sizes: Map<Size, Points> = Map(), repeat_count: Int = 0 }
+pub data Pasted {
+  titles: List<Text> = [],
+  sizes: Map<Size, Points> = Map(),
+  repeat_count: Int = 0,
+  unusable_estimate_count: Int = 0,
+}
 
 // Leaves out blank lines, and any title that's in `existing` or on an earlier line. Such a repeat
 // still gives its size.
@@ -14,13 +19,17 @@ pub fn read_list(text: Str, existing: [Text]) -> Pasted {
   var seen = Map<Text, Size>(), pasted = Pasted {}
   for idea, title in existing { seen[key_of(title)] = idea }
   for line in text.lines() {
-    (rest, size) = split_off_size(line)
+    (rest, estimate) = split_off_estimate(line)
     title = without_checkbox(without_bullet(tidy(rest)))
     if title.is_blank() { continue }
     next = Size(existing.size + pasted.titles.size)
     idea = seen.get_or_insert(key_of(title), next)
     if idea == next { pasted.titles.push(title) } else { pasted.repeat_count += 1 }
-    if size is some(points) { pasted.sizes[idea] = points }
+    if read_points(estimate else continue, max_points) is some(points) {
+      pasted.sizes[idea] = Points(points)
+    } else {
+      pasted.unusable_estimate_count += 1
+    }
   }
 
   pasted
@@ -31,12 +40,17 @@ pub fn Pasted.count_resized(self, existing: [Points?]) -> Int {
   @sizes.count((idea, points) => idea < existing.size and existing[idea] != points)
 }
 
-fn split_off_size(line: Str) -> (Text, Points?) {
-  (filled, _) =
-    unicode.split_suffix_where(line, c => c.is_space() or unicode.is_default_ignorable(c))
+fn split_off_estimate(line: Str) -> (Text, Text?) {
+  (filled, _) = unicode.split_suffix_where(line, is_padding)
   at = filled.bytes.find_last_where(c => c is '\t' | '|') else return (line, none)
-  points = read_points(filled[at + 1..], max_points) else return (line, none)
-  (filled[..at], Points(points))
+  ending = unicode.trim_where(filled[at + 1..], is_padding)
+  if is_estimate(ending) { (filled[..at], ending) } else { (line, none) }
+}
+
+// An estimate needn't be a valid size.
+fn is_estimate(text: Str) -> Bool {
+  if text == "?" { return true }
+  text.bytes.any(c => c.is_digit()) and text.bytes.all(c => c is '0'..='9' | '.' | ',')
 }
 
 pub fn is_same_title(a: Str, b: Str) -> Bool { key_of(a) == key_of(b) }

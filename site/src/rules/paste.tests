@@ -76,9 +76,10 @@ test "a size comes after the last tab or bar, spaces aside" {
 test "any other line is all title" {
   line = each(
     "Windows 11",
-    "E | 0",
-    "F | 2.5",
-    "G | 1000",
+    "D | XL",
+    "E | ...",
+    "F | ??",
+    "G | 1 000",
     "H | -1",
     "I |",
     "J | 3 days",
@@ -88,7 +89,14 @@ test "any other line is all title" {
   expect read_list(line, []) == Pasted { titles: [line] }
 }
 
-test "a size with no title is left out" { expect read_list("\t50\n| 5\n- | 5", []) == Pasted {} }
+test "an estimate that isn't a valid size is counted, and is no part of the title" {
+  estimate = each("0", "2.5", "1000", "1,000", "2,5", ".5", "5.", "?", "99999999999999999999")
+  expect read_list("A | {estimate}", []) == Pasted { titles: ["A"], unusable_estimate_count: 1 }
+}
+
+test "an estimate with no title is left out" {
+  expect read_list("\t50\n| 5\n- | 5\n| ?\n\t1,200", []) == Pasted {}
+}
 
 test "a repeat's size replaces the earlier one, and a repeat with none leaves it" {
   pasted = read_list("C | 1\nb | 2\nc | 3\nC\nA | 4", ["A", "B"])
@@ -140,15 +148,20 @@ test "estimates never change which ideas a paste has, and only a valid one gives
   rows: List<Row>,
 ) {
   existing: List<Text> = Idea.all.filter(it => known.has(it)).map(it => "{it.title}")
-  var titles = copy existing, sizes = Map<Size, Points>(), text = ""
+  var titles = copy existing, sizes = Map<Size, Points>(), unusable = 0, text = ""
   for row in rows {
     estimate = write_estimate(row.estimate)
     text.add("{row.idea.title}{row.layout.before}{estimate}{row.layout.after}\n")
     if not titles.has(row.idea.title) { titles.push(row.idea.title) }
     idea = titles.find(row.idea.title) else panic("that title was just added")
-    if Points.of(estimate.to_int() else 0) is some(points) { sizes[idea] = points }
+    if Points.of(estimate.to_int() else 0) is some(points) {
+      sizes[idea] = points
+    } else {
+      unusable += 1
+    }
   }
 
   pasted = read_list(text, existing)
   expect existing + pasted.titles == titles and pasted.sizes == sizes
+  expect pasted.unusable_estimate_count == unusable
 }

@@ -134,3 +134,13 @@ test "wherever answers are listed, they read as they do in the table" {
   tab.click("It should be the other way round")
   expect tab.texts(css("li:not(.new) > .said")) == listed
 }
+
+test "a title that's typed on the sheet keeps an ending that looks like an estimate" {
+  tab = start_saved("A B", "A>B", 2)
+  title = each("A | 0.5", "A | ?", "A | 5")
+  tab.click(css(".title", text: "A"))
+  tab.type("Title", title)
+  tab.click("Rename")
+  tab.reload()
+  expect places(tab) == ["1 {title}", "2 B"]
+}

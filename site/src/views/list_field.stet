@@ -1,5 +1,6 @@
 import ../rules/backlog { max_ideas }
 import ../rules/paste { Pasted }
+import ../rules/points { max_points }
 import ../session
 
 // A box to paste ideas into, which says what it found. `room` is how many more ideas would fit.
@@ -37,5 +38,10 @@ fn describe(pasted: Pasted, room: Int) -> Text {
   if sized > 0 { found.add(" ({sized} with a size)") }
   if resized > 0 { found.add(", {resized.with_noun("size")} to change") }
   if left_out > 0 { found.add(", leaving out {left_out.with_noun("repeat")}") }
+  if pasted.unusable_estimate_count > 0 {
+    unusable = pasted.unusable_estimate_count.with_noun("estimate")
+    found.add(". Can't use {unusable}, since a size is a whole number from 1 to {max_points}.")
+  }
+
   found
 }

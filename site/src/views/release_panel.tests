@@ -19,8 +19,7 @@ test "with no capacity, pasted sizes show and nothing has a mark" {
   tab = open_tab("/")
   tab.type("Paste your ideas", "A | 3\nB\t5\n- C|8\nWindows 11\nE | 0\nF | 2.5\na | 4")
   tab.click("Start comparing")
-  expect entries(tab)
-    == ["A 4 points", "B 5 points", "C 8 points", "E | 0", "F | 2.5", "Windows 11"]
+  expect entries(tab) == ["A 4 points", "B 5 points", "C 8 points", "E", "F", "Windows 11"]
   expect total(tab) == "" and tab.count(css(".mark")) == 0
 }
 
