@@ -93,6 +93,25 @@ test "every kind of change outlasts a crash" {
   expect tab.stored(:local, "backlog") == latest
 }
 
+test "tabs that are reopened together after a crash have every answer, and no warning" {
+  tab = start_with("A B C D E F G H", 8)
+  pick(tab, "A C")
+  on_disk = (tab.stored(:local, "backlog"), tab.stored(:unsent, "spare"))
+  pick(tab, "E G A")
+  latest = (tab.stored(:local, "backlog"), tab.stored(:unsent, "spare"))
+  tab.store(:local, "backlog", on_disk.0, is_heard: false)
+  tab.store(:unsent, "spare", on_disk.1, is_heard: false)
+  tab.reload()
+  tabs = [tab, open_tab("/"), open_tab("/")]
+
+  // A quicker tab has put the list back, and these hear of the spare copy first.
+  tab.store(:local, "backlog", latest.0, is_heard: false)
+  tab.store(:unsent, "spare", latest.1)
+  for it in tabs {
+    expect it.is_visible("Answers (5)") and not it.is_visible(warning)
+  }
+}
+
 test "another tab's spare copy that's heard late doesn't take back a newer answer" {
   tab = start_with("A B C D", 4)
   watcher = open_tab("/")
