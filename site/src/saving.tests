@@ -1,5 +1,5 @@
 // What's been saved outlasts other tabs, and a crash.
-import test_tabs { BrowserTab, css, open_tab }
+import test_tabs { BrowserTab, css, open_blank_tab, open_tab }
 import ./steps {
   add_idea, answers_listed, asked, change_answer, copy_text, crash_after, pick, places,
   set_capacity, start_with,
@@ -110,6 +110,49 @@ test "tabs that are reopened together after a crash have every answer, and no wa
   for it in tabs {
     expect it.is_visible("Answers (5)") and not it.is_visible(warning)
   }
+}
+
+type Version = u8 where it < 3
+
+// What can happen to a tab with nobody touching its controls.
+type Happening =
+  | list_saved(Version, is_heard: Bool)
+  | spare_saved(Version, is_heard: Bool)
+  | hidden_and_shown
+  | reloaded
+
+type Happenings = List<Happening> where it.size <= 6
+
+fn list_of(version: Version) -> Text {
+  `{"answers":[],"top":1,"titles":["X` + "{version}" + `","Y"]}`
+}
+
+test "whatever other tabs and crashes do, the warning is only for a change that's refused" (
+  happenings: Happenings,
+) {
+  tab = open_blank_tab()
+  tab.store(:local, "backlog", list_of(0))
+  tab.visit("/")
+  for happening in happenings {
+    match happening {
+      :list_saved(version, is_heard) =>
+        tab.store(:local, "backlog", list_of(version), is_heard: is_heard)
+      :spare_saved(version, is_heard) =>
+        tab.store(:unsent, "spare", list_of(version), is_heard: is_heard)
+      :hidden_and_shown => {
+        tab.hide()
+        tab.show()
+      }
+      :reloaded => tab.reload()
+    }
+
+    expect not tab.is_visible(warning)
+  }
+
+  (shown, before) = (asked(tab)[0], tab.stored(:local, "backlog") else "")
+  pick(tab, shown)
+  is_refused = tab.stored(:local, "backlog") == before
+  expect tab.is_visible(warning) == is_refused and is_refused == not before.contains(shown)
 }
 
 test "another tab's spare copy that's heard late doesn't take back a newer answer" {
