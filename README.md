@@ -18,7 +18,7 @@ You can add ideas at any time, and they're slotted into the order. So that this 
 
 You can change or withdraw any answer under **Answers**. Open an idea to see which answers put it where it is, and to overrule, rename or remove it. If a change makes a circle, the page draws the circle and asks which link to drop.
 
-The list is saved in the browser, where it outlasts a crash, and is shared by its tabs. A change is refused, with a message, if another tab has changed the list since this one showed it, or since it asked whether to erase it. Undo goes back as far as the last reload or change in another tab, up to 300 steps.
+The list is saved in the browser, where it outlasts a crash, and is shared by its tabs. A change is refused, with a message, if another tab has changed the list since this one showed it, or since it asked whether to erase it. That message is only for a change that you tried. Undo goes back as far as the last reload or change in another tab, up to 300 steps.
 
 Ideas that you've typed but not yet added outlast a reload, and go when the tab is closed. A new title is kept only once you press Rename.
 

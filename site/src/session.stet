@@ -80,7 +80,7 @@ pub fn start(pasted: Pasted, places: Top, points: Capacity?) {
   fresh.paste(pasted)
   fresh.set_top(places)
   fresh.set_capacity(points)
-  if not save(fresh, copy @on_screen) { return }
+  if not save_or_warn(fresh, copy @on_screen) { return }
   @history.clear()
   @draft.set("")
 }
@@ -89,7 +89,7 @@ pub fn start(pasted: Pasted, places: Top, points: Capacity?) {
 pub fn erase(asked_about: Snapshot) {
   var empty = Backlog()
   empty.set_top(asked_about.top)
-  if save(empty, asked_about) { @history.clear() }
+  if save_or_warn(empty, asked_about) { @history.clear() }
 }
 
 pub fn paste(pasted: Pasted) {
@@ -183,7 +183,7 @@ pub fn step_forward() {
 }
 
 fn restore(snapshot: Snapshot) {
-  _ = save(snapshot.restore() else panic("Undo kept a bad snapshot"), copy @on_screen)
+  _ = save_or_warn(snapshot.restore() else panic("Undo kept a bad snapshot"), copy @on_screen)
 }
 
 // Returns whether the list was changed.
@@ -191,9 +191,16 @@ fn change(make_change: fn(edit Backlog)) -> ignorable Bool {
   before = copy @on_screen
   var changed = copy @saved.value
   make_change(edit changed)
-  if changed.snapshot() == before or not save(changed, before) { return false }
+  if changed.snapshot() == before or not save_or_warn(changed, before) { return false }
   @history.record(before)
   true
+}
+
+// For a change that the person asked for. Returns false if it was refused.
+fn save_or_warn(changed: Backlog, seen: Snapshot) -> Bool {
+  if save(changed, seen) { return true }
+  toasts.show("The list has changed in another tab, so that wasn't done.", kind: :warning)
+  false
 }
 
 // Returns false, and saves nothing, if the list is no longer the one that the person had seen.
@@ -210,7 +217,6 @@ fn save(changed: Backlog, seen: Snapshot) -> Bool {
     (@news, @pending, @waits) = (none, none, Waiting())
   } else {
     catch_up()
-    toasts.show("The list has changed in another tab, so that wasn't done.", kind: :warning)
   }
 
   is_current
@@ -227,5 +233,7 @@ fn catch_up() {
 fn recover() {
   if @has_changed_since_opening { return }
   rescued = @spare.found?.restore() else return
+
+  // If another tab has put the list back first, this one just catches up.
   _ = save(rescued, copy @on_screen)
 }
