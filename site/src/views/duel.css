@@ -44,6 +44,7 @@ h2 { flex: none; font-size: 2.1rem }
 .equal {
   position: absolute;
   z-index: 1;
+  /* The middle of the shortest cards, where it stays when they grow. */
   inset: 4.75rem 0 auto;
   display: grid;
   place-content: center;
