@@ -105,10 +105,12 @@ A change is stopped if it names an idea that isn't there, takes the list past 30
 
 - All that the page draws, copies, downloads and stores, and that each control calls the right rule with the right values. That includes Undo, Later, giving up a revision, and sharing between tabs. session.tests plays generated sessions, and checks the board, the unranked list, the question, each circle and the CSV against the answers that the page lists. Those sessions have no sizes, and the page's sizes and marks are tested by examples.
 - That every kind of change outlasts a crash. saving.tests imitates one, by taking back what was stored.
+- That no key acts on a question that's out of sight, that a new list shows its question, that no title moves Later or Equal, and that the table of answers fits. These are measured in Chromium, in windows of several sizes.
+- That the message about a refused change shows just when one was tried and refused. saving.tests generates what other tabs and crashes might store.
 - That a circle, or a chain that explains an order, is the shortest one.
 - How few questions are asked, and which pair is asked in place of one that's put off.
 - That a list saved by an earlier version still opens. One from the first version starts with nothing pencilled in. An earlier version that saves a list drops its sizes and capacity, so reload any old tabs.
-- Reading a pasted list, a size or a capacity, and the counts of pairs, places and marks.
+- Reading a pasted list, a size or a capacity, and the counts of pairs, places and marks. That includes keeping estimates out of titles, which paste.tests tries on generated rows.
 - That every call ends. The proofs are about calls that return.
 - That the page doesn't panic. That's proved only of the rules that add or remove ideas, withdraw an answer, rank, give the marks, choose a question, find a circle and finish a revision.
 
@@ -121,7 +123,7 @@ A change is stopped if it names an idea that isn't there, takes the list past 30
 - **Below the top,** an idea is ranked only while its place is certain.
 - **Equal ideas share a place,** as in 1, 2, 2, 4, and a tie for the last top place keeps them all. What's equal to equal is equal, so a tie can be part of a circle.
 - **A revision is all or nothing.** If it makes several circles, they're shown in turn. Dropping the new answer, or giving up, brings back the old answer and any links dropped on the way.
-- **Removing an idea keeps what it taught.** If A came before it and it came before B, then "A comes before B" is kept. Unless that follows from other answers, it's listed as "through a removed idea", and can be changed like any answer.
+- **Removing an idea keeps what it taught.** If A came before it and it came before B, then "A comes before B" is kept. A kept answer is listed as "through a removed idea", and can be changed like any answer. One may be listed even though it follows from others.
 - **A repeated title is left out,** whatever its case, spacing or invisible marks.
 - **The second click of a double click answers nothing.** Any quick clicks after that do.
 - **A pasted line with a size and no title is left out,** like a blank line. A spreadsheet's row of totals is one.
@@ -131,19 +133,26 @@ A change is stopped if it names an idea that isn't there, takes the list past 30
 - **A size or a capacity is kept once you press Set or Enter.** A blank field clears it, and "1,200" reads as 1200.
 - **Starting a new list clears the capacity.**
 - **An idea that won't fit can still be asked about,** against one that may, since it could push that one out.
-
-The owner has accepted those. These came with Later:
-
 - **A pair doesn't come back once it's needless.** That's when its order follows from other answers, or it no longer bears on the top or the release. So the questions can stop while a pair is still put off.
 - **A pair that now matters only to the release waits until the top is settled,** even if that takes more than five answers.
 - **The release's questions don't fill in for the top's.** If the pair on show is the only one left for the top, Later is disabled. If the top's other pairs are all waiting, one comes back early.
 - **Answering a pair that has come back counts** towards the five of those that still wait.
 - **A change in another tab forgets the waiting pairs,** even an answer. A revision that you give up doesn't, and nor does setting a size to what it already was.
 
+The owner has accepted those. These are new:
+
+- **A title is on the screen if more than 8 pixels of its height are,** since less shows no letter that could be read. A click or a tap on a button counts wherever the titles are.
+- **= and L bring a hidden question into view from the tabs too,** since they'd otherwise answer it or put it off. The arrows there just move between the tabs.
+- **A list that arrives from another tab, or after a crash, shows its question too,** if it takes the place of the form.
+- **While there's a question, the page can always be scrolled a little,** so that shorter titles can't make it jump and move Later.
+- **An estimate has at least one digit, or is a single "?", and has no space inside it.** So "...", "??" and "1 000" are part of the title. "2.0" is an estimate that can't be used.
+- **An estimate with no title isn't counted** among those that can't be used, since its line is left out like a blank one.
+
 ## The code
 
 - site/src/rules/ has the rules, with no vars or views. Start with order.stet. question.stet explains how pairs are chosen for the top, deciding.stet for the release, and later.stet while some are put off. The longer lemmas are in its proofs/ folder.
 - site/src/session.stet has the state, and every change to it.
+- site/src/sight.stet decides whether the question is on the screen. A page test that answers by key runs in Chromium, since that needs a layout.
 - site/src/views/ has the views, with their styles and page tests beside them.
 
 It uses Stet's look, icons, data_table, undo, dialog, toasts, tabs, menus, tooltips, shortcuts and combobox. These parts might have fitted, and were left:
