@@ -1,29 +1,13 @@
 // The Later button, and the pairs that wait.
-import test_tabs { BrowserTab, css, open_tab, wait }
+import test_tabs { css, open_tab, wait }
 import ./steps {
-  add_idea, answer_in_order, asked, change_answer, entries, pick, places, set_capacity, set_size,
-  start_saved, start_with, unranked,
+  add_idea, answer_in_order, answer_next, question, asked, change_answer, entries, pick, places,
+  set_capacity, set_size, start_saved, start_with, unranked,
 }
 
 with test_tabs
 
 const eight = "A B C D E F G H"
-
-// The pair on show, as in "AB", or "AB again" if the page says that it was put off.
-fn question(tab: BrowserTab) -> Text {
-  asked(tab).join("") + if tab.is_visible("You put this pair off earlier") { " again" } else { "" }
-}
-
-// Answers this many questions by the alphabet, and returns them.
-fn answer_next(tab: BrowserTab, count: Int) -> ignorable List<Text> {
-  var seen = List<Text>()
-  for _ in 0..count {
-    seen.push(question(tab))
-    tab.press("left")
-  }
-
-  seen
-}
 
 test "a pair that's put off comes back after five answers, and Later is no answer" {
   tab = start_with(eight, 8)

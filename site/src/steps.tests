@@ -44,7 +44,17 @@ pub fn unranked(tab: BrowserTab) -> List<Text> {
 // Every idea, ranked or not, in order of title, as in "A 3 points".
 pub fn entries(tab: BrowserTab) -> List<Text> { tab.texts(css(".entry")).map(on_one_line).sorted() }
 
+// The titles that have this mark, as in "A B".
+pub fn marked(tab: BrowserTab, mark: Str) -> Text {
+  entries(tab).filter(it => it.ends_with(" {mark}")).map(it => "{it.cut(' ').0}").join(" ")
+}
+
 pub fn asked(tab: BrowserTab) -> List<Text> { tab.texts(css(".pick .idea")) }
+
+// The pair on show, as in "AB", or "AB again" if the page says that it was put off.
+pub fn question(tab: BrowserTab) -> Text {
+  asked(tab).join("") + if tab.is_visible("You put this pair off earlier") { " again" } else { "" }
+}
 
 // Picks each of these ideas in turn, as in "B C B".
 pub fn pick(tab: BrowserTab, titles: Str) {
@@ -54,12 +64,28 @@ pub fn pick(tab: BrowserTab, titles: Str) {
 // Answers by the order of the titles until the questions stop, and returns how many there were.
 pub fn answer_in_order(tab: BrowserTab) -> ignorable Int {
   var count = 0
-  while asked(tab) is [left, right] {
-    tab.click(css(if left < right { ".pick.left" } else { ".pick.right" }))
+  while not asked(tab).is_empty() {
+    pick_earlier(tab)
     count += 1
   }
 
   count
+}
+
+// Answers this many questions by the order of the titles, and returns them.
+pub fn answer_next(tab: BrowserTab, count: Int) -> ignorable List<Text> {
+  var seen = List<Text>()
+  for _ in 0..count {
+    seen.push(question(tab))
+    pick_earlier(tab)
+  }
+
+  seen
+}
+
+pub fn pick_earlier(tab: BrowserTab) {
+  [left, right] = asked(tab) else panic("there's no question")
+  tab.click(css(if left < right { ".pick.left" } else { ".pick.right" }))
 }
 
 pub fn places(tab: BrowserTab) -> List<Text> { tab.texts(css(".place")).map(on_one_line) }

@@ -1,7 +1,7 @@
 import test_tabs { BrowserTab, css }
 import ../steps {
-  add_idea, asked, change_answer, copy_text, download_rows, entries, pick, places, start_saved,
-  start_with, unranked, unranked_titles,
+  add_idea, asked, change_answer, copy_text, download_rows, entries, on_one_line, pick, places,
+  start_saved, start_with, unranked, unranked_titles,
 }
 
 with test_tabs
@@ -165,4 +165,16 @@ test "estimates that can't be used double no idea, and leave its size alone" {
   tab.click("Add to the list")
   expect places(tab) == ["1 Search 2 points", "2 Export 3 points", "3 Tags"]
   expect asked(tab).is_empty() and unranked(tab).is_empty()
+}
+
+test "an ending that's no estimate, or a cell with a line break, makes another idea" {
+  tab = start_with("Search|2 Export", 1)
+  tab.click("Add ideas")
+  tab.paste("New ideas", "Search\tXL\nExport\t2.0\n\"Dark mode\nfor phones\"\t5")
+  expect tab.texts(css(".found")) == [
+    "3 ideas (1 with a size), leaving out 1 repeat. Can't use 1 estimate, since a size is a whole number from 1 to 999.",
+  ]
+  tab.click("Add to the list")
+  expect tab.texts(css(".entry")).map(on_one_line)
+    == ["Search 2 points", "Export", "Search XL", `"Dark mode`, `for phones" 5 points`]
 }

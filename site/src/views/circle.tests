@@ -42,6 +42,20 @@ test "a circle is listed, and drawn clockwise in the same order" {
   expect tab.texts(css(".arc.cut text")) == ["3"]
 }
 
+test "the drawing has titles for up to six ideas, and only dots for more" {
+  (list, said, last, size, titles) = each(
+    ("A B C D E F", "A>B B>C C>D D>E E>F", "F", 6, "FABCDE"),
+    ("A B C D E F G", "A>B B>C C>D D>E E>F F>G", "G", 7, ""),
+  )
+  tab = start_saved(list, said, 1)
+  tab.click(css(".title", text: last))
+  tab.type("How does it compare with…", "A")
+  tab.press("enter")
+  tab.click("It should be the other way round")
+  expect links(tab).size == size and tab.count(css(".stop")) == size
+  expect tab.texts(css(".stop span")).join("") == titles
+}
+
 test "dropping a link lets the new answer in, and one Undo takes back both" {
   tab = make_circle()
   tab.click("Drop: “A” comes before “C”")

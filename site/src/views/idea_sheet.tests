@@ -1,5 +1,5 @@
 import test_tabs { BrowserTab, css, open_tab }
-import ../steps { add_idea, answers_listed, asked, places, start_saved }
+import ../steps { add_idea, answers_listed, asked, pick, places, start_saved, start_with }
 
 with test_tabs
 
@@ -60,6 +60,21 @@ test "removing an idea keeps the others in order, and can be undone" {
   expect tab.texts(css(".board dd")) == ["0 pairs", "1 pair"]
   tab.click("Undo")
   expect places(tab) == ["1 C", "2 B", "3 A"]
+}
+
+test "a removal is reported, and a kept answer may follow from the others" {
+  tab = start_with("A B C D", 4)
+  pick(tab, "A C A B")
+  open_idea(tab, "C")
+  tab.click("Remove this idea")
+  expect tab.is_visible("Removed “C”.") and places(tab) == ["1 A", "2 B", "3 D"]
+  expect tab.count(css(".settled")) == 3
+  expect answers_listed(tab) == [
+    "B comes before (through a removed idea) D",
+    "A comes before (through a removed idea) D",
+    "A comes before B",
+  ]
+  expect tab.texts(css(".board dd")) == ["1 pair", "2 pairs"]
 }
 
 test "removing every idea leads back to the first screen, and can be undone" {

@@ -1,7 +1,8 @@
 import test_tabs { BrowserTab, css, open_tab }
 import ../steps {
   add_idea, answer_in_order, answers_listed, asked, change_answer, copy_text, download_rows,
-  entries, on_one_line, pick, places, set_capacity, set_size, start_with, unranked, unranked_titles,
+  entries, marked, on_one_line, pick, places, set_capacity, set_size, start_with, unranked,
+  unranked_titles,
 }
 
 with test_tabs
@@ -9,11 +10,6 @@ with test_tabs
 fn total(tab: BrowserTab) -> Text { tab.texts(css(".total")).join("") }
 
 fn tally(tab: BrowserTab) -> Text { tab.texts(css(".tally div")).map(on_one_line).join(", ") }
-
-// The titles that have this mark, as in "A B".
-fn marked(tab: BrowserTab, mark: Str) -> Text {
-  entries(tab).filter(it => it.ends_with(" {mark}")).map(it => "{it.cut(' ').0}").join(" ")
-}
 
 test "with no capacity, pasted sizes show and nothing has a mark" {
   tab = open_tab("/")
