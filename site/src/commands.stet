@@ -1,6 +1,6 @@
 // The keyboard's shortcuts.
 import widgets/shortcuts { Command }
-import ./session { Choice }
+import ./actions { Choice }
 import ./sight
 
 type Action = choose(Choice) | put_off | undo | redo
@@ -21,9 +21,9 @@ pub view KeysHelp() { <shortcuts.Sheet commands={commands}/> }
 pub fn press(key: KeyEvent) {
   match @listener.press(key, commands) else return {
     // A key that's held down would answer or put off questions that nobody has read.
-    :choose(choice) => if not key.repeat and sight.admit_key() { session.choose(choice) }
-    :put_off => if not key.repeat and sight.admit_key() { session.put_off() }
-    :undo => session.step_back()
-    :redo => session.step_forward()
+    :choose(choice) => if not key.repeat and sight.admit_key() { actions.choose(choice) }
+    :put_off => if not key.repeat and sight.admit_key() { actions.put_off() }
+    :undo => actions.undo()
+    :redo => actions.redo()
   }
 }

@@ -170,14 +170,14 @@ test "a list that was saved before there were sizes opens as it did, from the sp
   answers = [(0, 1), (0, 2), (1, 2), (4, 3)].map(
     ((a, b)) => `{"first":` + "{a}" + `,"second":` + "{b}" + `,"is_tie":false,"is_inherited":false}`
   )
-  saved = `{"titles":["A","B","C","D | 5","E"],"answers":[`
+  old_text = `{"titles":["A","B","C","D | 5","E"],"answers":[`
     + answers.join(",")
     + `],"top":3,"certainties":[{"idea":0,"among":3},{"idea":1,"among":3},{"idea":2,"among":3}]}`
   tab = open_tab("/")
   if each(true, false) {
-    tab.store(:local, "backlog", saved)
+    tab.store(:local, "backlog", old_text)
   } else {
-    tab.store(:unsent, "spare", saved)
+    tab.store(:unsent, "spare", old_text)
   }
 
   tab.reload()

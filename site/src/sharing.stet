@@ -1,13 +1,13 @@
 // Takes the ranking out of the page.
 import browser
 import widgets/toasts
+import ./current
 import ./report
-import ./session
 
 pub action copy_ranking() {
   skip if running
 
-  text = report.as_text(session.lists, session.titles, session.sizes, session.planned)
+  text = report.as_text(current.ranking, current.titles, current.sizes, current.release)
   if await Clipboard.write(text) {
     toasts.show("The ranking has been copied.", kind: :success)
   } else {
@@ -16,6 +16,6 @@ pub action copy_ranking() {
 }
 
 pub fn download_ranking() {
-  text = report.as_csv(session.lists, session.titles, session.sizes, session.planned)
+  text = report.as_csv(current.ranking, current.titles, current.sizes, current.release)
   Files.download(File([text], "ranking.csv"))
 }

@@ -1,7 +1,7 @@
 // Whether the question is on the screen, and how to get it there.
 import browser
 import page
-import ./session
+import ./current
 
 pub const left_title_id: Literal = "left-title"
 pub const right_title_id: Literal = "right-title"
@@ -12,7 +12,7 @@ const sliver = 8.0
 
 // A key may act only on a question that's in sight. If it isn't, this shows it and returns false.
 pub fn admit_key() -> Bool {
-  if session.turn is none { return false }
+  if current.turn is none { return false }
   if is_in_sight(left_title_id) or is_in_sight(right_title_id) { return true }
   show_question()
   false

@@ -1,18 +1,20 @@
 import widgets/dialog
+import ../actions
+import ../current
+import ../draft
 import ../rules/backlog { max_ideas }
 import ../rules/paste { read_list }
-import ../session
 import ./list_field { ListField }
 
 pub view AddIdeasDialog(on.close) {
-  live pasted = read_list(session.typed, session.titles)
-  live room = max_ideas - session.titles.size
-  live has_news = not @pasted.titles.is_empty() or @pasted.count_resized(session.sizes) > 0
+  live pasted = read_list(draft.text, current.titles)
+  live room = max_ideas - current.titles.size
+  live has_news = not @pasted.titles.is_empty() or @pasted.count_resized(current.sizes) > 0
   live is_ready = @has_news and @pasted.titles.size <= @room
 
   fn add() {
     if not @is_ready { return }
-    session.paste(copy @pasted)
+    actions.paste(copy @pasted)
     on.close()
   }
 

@@ -1,11 +1,11 @@
+import ../current
 import ../rules/answer { Answer }
-import ../session
 import ../words { verb }
 
 pub view AnswerWords(given: Answer) {
-  <b>{session.titles[given.first]}</b>" {verb(given)}"
+  <b>{current.titles[given.first]}</b>" {verb(given)}"
   <InheritedMark given={given}/>
-  " "<b>{session.titles[given.second]}</b>
+  " "<b>{current.titles[given.second]}</b>
 }
 
 // Says so if nobody gave this answer.

@@ -1,7 +1,7 @@
 // The answers in force, newest first.
 import fields
 import extra/data_table
-import ../session
+import ../current
 import ../words { verb }
 import ./answer_menu { AnswerMenu }
 import ./answer_words { InheritedMark }
@@ -16,7 +16,7 @@ pub view Answers() {
     data_table.column("second", "Other idea", cell_class: "wrap"),
     data_table.actions_column("Change", width: 104),
   ]
-  live rows = List.filled_by(session.known.answers.size, row_for).reversed()
+  live rows = List.filled_by(current.order.answers.size, row_for).reversed()
   live table = data_table.table(@rows, id_of, @columns)
 
   <data_table.Search table={@table} label="Search the answers"/>
@@ -27,7 +27,7 @@ pub view Answers() {
     empty="Your answers will be listed here, to look over or change."
   >
     view cell(row, field) {
-      given = session.known.answers.get(row.number) else return
+      given = current.order.answers.get(row.number) else return
       match field {
         "actions" => <AnswerMenu given={given}/>
         "verdict" => {
@@ -42,12 +42,12 @@ pub view Answers() {
 }
 
 fn row_for(number: Size) -> Row {
-  given = session.known.answers[number]
+  given = current.order.answers[number]
   Row {
     number,
-    first: session.titles[given.first],
+    first: current.titles[given.first],
     verdict: verb(given),
-    second: session.titles[given.second],
+    second: current.titles[given.second],
   }
 }
 

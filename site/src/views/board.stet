@@ -1,36 +1,37 @@
 // The ranking so far.
 import icons { Icon }
+import ../actions
+import ../current
 import ../rules/backlog { Top }
 import ../rules/places { Place }
-import ../session
 import ../words { ordinal }
 import ./idea_link { IdeaLink }
 
 pub view Board() {
-  live top = session.top_places
-  live lower = session.board.filter(it => it.number > @top)
+  live top = current.top_places
+  live lower = current.places.filter(it => it.number > @top)
 
   <div class="board">
     <header>
       <h2>"Top {@top}"</h2>
       <Resize label="One less place" to={@top - 1}><Icon name={icons.minus}/></Resize>
       <Resize label="One more place" to={@top + 1}><Icon name={icons.plus}/></Resize>
-      <p class="muted">"{session.figures.settled_places} of {@top} settled"</p>
+      <p class="muted">"{current.progress.settled_places} of {@top} settled"</p>
     </header>
     <progress
       aria-label="Places settled"
       max={@top}
-      value={session.figures.settled_places}
+      value={current.progress.settled_places}
     ></progress>
-    <Places label="Top places" places={session.board.filter(it => it.number <= @top)}/>
+    <Places label="Top places" places={current.places.filter(it => it.number <= @top)}/>
     if not @lower.is_empty() {
       <h3>"Also certain"</h3>
       <Places label="Lower places" places={@lower} class="lower"/>
     }
     <p class="hint muted">"Open any idea to see why it stands where it does."</p>
     <dl>
-      <div><dt>"You answered"</dt><dd>{pairs(session.figures.answered_pairs)}</dd></div>
-      <div><dt>"Worked out for you"</dt><dd>{pairs(session.figures.inferred_pairs)}</dd></div>
+      <div><dt>"You answered"</dt><dd>{pairs(current.progress.answered_pairs)}</dd></div>
+      <div><dt>"Worked out for you"</dt><dd>{pairs(current.progress.inferred_pairs)}</dd></div>
     </dl>
   </div>
 }
@@ -40,8 +41,8 @@ view Resize(label: Str, to: Int, children: view()) {
     class="ghost icon small"
     aria-label={label}
     data-tip={label}
-    disabled={not (1 <= to <= session.titles.size)}
-    on.click={session.set_top(Top.of(to) else return)}
+    disabled={not (1 <= to <= current.titles.size)}
+    on.click={actions.set_top(Top.of(to) else return)}
   >
     children()
   </button>

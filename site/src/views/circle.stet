@@ -1,6 +1,8 @@
 // Asks which link to drop, when a revised answer makes a circle.
 import icons { Icon }
 import widgets/dialog
+import ../actions
+import ../current
 import ../rules/answer { Answer }
 import ../rules/revision { Revision }
 import ../session
@@ -48,10 +50,10 @@ view Choices(links: [Answer], is_another: Bool) {
           </p>
           <button
             class="small"
-            aria-label="Drop: {sentence(link, session.titles)}"
+            aria-label="Drop: {sentence(link, current.titles)}"
             on.focus={@pointed_at = i}
             on.blur={@pointed_at = none}
-            on.click={session.drop_link(link)}
+            on.click={actions.drop_link(link)}
           >
             <Icon name={icons.scissors}/>"Drop"
           </button>

@@ -1,6 +1,6 @@
 // The tabs below the question.
 import widgets/tabs
-import ../session
+import ../current
 import ./answers { Answers }
 import ./unranked { Unranked }
 
@@ -20,8 +20,8 @@ pub view Details() {
     >
       view label(tab) {
         match tab {
-          :unranked => "Unranked ({session.lists.unranked.size})"
-          :answers => "Answers ({session.known.answers.size})"
+          :unranked => "Unranked ({current.ranking.unranked.size})"
+          :answers => "Answers ({current.order.answers.size})"
         }
       }
     </tabs.Tabs>

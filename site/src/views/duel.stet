@@ -1,7 +1,9 @@
 // The question that's being asked.
 import widgets/shortcuts { KeyCaps }
+import ../actions { Choice }
+import ../current
 import ../rules/later { Turn }
-import ../session { Choice, News }
+import ../session { News }
 import ../sight
 import ../words { ordinal, sentence }
 
@@ -18,7 +20,7 @@ pub view Duel(turn: Turn) {
       class="ghost later"
       aria-label="Later"
       disabled={not turn.can_put_off}
-      on.click={if is_deliberate(event) { session.put_off() }}
+      on.click={if is_deliberate(event) { actions.put_off() }}
     >
       "Later"
       <KeyCaps keys="l"/>
@@ -27,7 +29,7 @@ pub view Duel(turn: Turn) {
       <button class="plain pick left" on.click={click(event, :left)}>
         <span id={sight.left_title_id} class="idea" key={pair.left}>
           <span id={sight.first_line_id} class="first-line"></span>
-          {session.titles[pair.left]}
+          {current.titles[pair.left]}
         </span>
         <KeyCaps keys="left"/>
       </button>
@@ -37,7 +39,7 @@ pub view Duel(turn: Turn) {
       </button>
       <button class="plain pick right" on.click={click(event, :right)}>
         <span id={sight.right_title_id} class="idea" key={pair.right}>
-          {session.titles[pair.right]}
+          {current.titles[pair.right]}
         </span>
         <KeyCaps keys="right"/>
       </button>
@@ -51,17 +53,17 @@ pub view Duel(turn: Turn) {
           "Pick the one that matters more. You can change any answer later."
         }
       </p>
-      <p class="sr-only">"{session.titles[pair.left]}, or {session.titles[pair.right]}?"</p>
+      <p class="sr-only">"{current.titles[pair.left]}, or {current.titles[pair.right]}?"</p>
     </div>
   </section>
 }
 
 view Race() {
-  live contested = session.figures.contested_place
+  live contested = current.progress.contested_place
   live count = if @contested is none {
-    session.undecided_count
+    current.undecided_count
   } else {
-    session.figures.contender_count
+    current.progress.contender_count
   }
 
   <div class="race">
@@ -77,7 +79,7 @@ view Race() {
 }
 
 fn click(event: PointerEvent, choice: Choice) {
-  if is_deliberate(event) { session.choose(choice) }
+  if is_deliberate(event) { actions.choose(choice) }
 }
 
 // Some clicks would answer or put off a question that nobody has read.
@@ -91,7 +93,7 @@ fn is_deliberate(event: PointerEvent) -> Bool {
 }
 
 fn report(news: News) -> Text {
-  said = sentence(news.given, session.titles)
+  said = sentence(news.given, current.titles)
   if news.inferred_pairs == 0 { return "{said}." }
   "{said}, which settles {news.inferred_pairs.with_noun("more pair", "more pairs")}."
 }

@@ -1,11 +1,12 @@
 // Takes the question's place once there's nothing left to ask.
 import icons { Icon }
-import ../session
+import ../current
 import ../sharing
 import ../words { points_used }
 
 pub view Finish() {
-  live winners = session.lists.ranked.filter(it => it.best == 1).map(it => session.titles[it.idea])
+  live winners =
+    current.ranking.ranked.filter(it => it.best == 1).map(it => current.titles[it.idea])
 
   <section class="finish" aria-label="Result">
     <span class="cup"><Icon name={icons.trophy}/></span>
@@ -19,12 +20,12 @@ pub view Finish() {
     </div>
     <p class="summary">
       {summary(
-        session.top_places,
-        session.lists.ranked.count(it => it.is_settled()),
-        session.titles.size,
+        current.top_places,
+        current.ranking.ranked.count(it => it.is_settled()),
+        current.titles.size,
       )}
     </p>
-    if session.planned is some(release) {
+    if current.release is some(release) {
       <p>
         "The release holds {release.count(:fits).with_noun("idea")}, with {points_used(release)}."
       </p>

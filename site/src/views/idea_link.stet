@@ -1,3 +1,4 @@
+import ../current
 import ../session
 import ../words { in_points }
 import ./mark_badge { MarkBadge }
@@ -6,9 +7,9 @@ import ./mark_badge { MarkBadge }
 pub view IdeaLink(idea: Size) {
   <div class="entry">
     <button class="plain title" aria-haspopup="dialog" on.click={session.open_idea(idea)}>
-      {session.titles[idea]}
+      {current.titles[idea]}
     </button>
-    if session.sizes[idea] is some(points) { <span class="size">{in_points(points)}</span> }
-    if session.planned is some(release) { <MarkBadge mark={release.marks[idea]}/> }
+    if current.sizes[idea] is some(points) { <span class="size">{in_points(points)}</span> }
+    if current.release is some(release) { <MarkBadge mark={release.marks[idea]}/> }
   </div>
 }

@@ -3,6 +3,8 @@ import icons { Icon }
 import unicode
 import widgets/combobox { Combobox }
 import widgets/dialog
+import ../actions
+import ../current
 import ../rules/answer { Answer }
 import ../rules/chain { shortest_chain }
 import ../rules/paste { is_same_title, tidy }
@@ -16,8 +18,8 @@ import ./mark_badge { MarkBadge }
 import ./points_field { PointsForm }
 
 pub view IdeaSheet(idea: Size) {
-  live standing = standings(session.known)[idea]
-  live own = session.known.answers.filter(it => it.mentions(idea))
+  live standing = standings(current.order)[idea]
+  live own = current.order.answers.filter(it => it.mentions(idea))
 
   <dialog.Sheet
     side={:right}
@@ -28,13 +30,13 @@ pub view IdeaSheet(idea: Size) {
     <div class="parts">
       <header>
         <hgroup>
-          <h2 id="idea-title">{session.titles[idea]}</h2>
+          <h2 id="idea-title">{current.titles[idea]}</h2>
           <p>
             if @standing.is_settled() { "Settled in " } else { "Could come " } {place_range(
               @standing
             )}
           </p>
-          if session.planned is some(release) { <p><MarkBadge mark={release.marks[idea]}/></p> }
+          if current.release is some(release) { <p><MarkBadge mark={release.marks[idea]}/></p> }
         </hgroup>
         <button class="ghost icon" aria-label="Close" on.click={session.close_idea()}>
           <Icon name={icons.x}/>
@@ -43,9 +45,9 @@ pub view IdeaSheet(idea: Size) {
       <PointsForm
         label="Size in points"
         noun="size"
-        kept={session.sizes[idea]}
+        kept={current.sizes[idea]}
         most={max_points}
-        on.save={session.set_size(idea, value.map(it => Points(it)))}
+        on.save={actions.set_size(idea, value.map(it => Points(it)))}
       />
       <Comparison idea={idea}/>
       <div class="own">
@@ -54,7 +56,7 @@ pub view IdeaSheet(idea: Size) {
         <AnswerList answers={@own}/>
       </div>
       <RenameForm idea={idea}/>
-      <button class="danger" on.click={session.remove_idea(idea)}>
+      <button class="danger" on.click={actions.remove_idea(idea)}>
         <Icon name={icons.trash_2}/>"Remove this idea"
       </button>
     </div>
@@ -63,10 +65,10 @@ pub view IdeaSheet(idea: Size) {
 
 view Comparison(idea: Size) {
   var query = ""
-  live others = session.known.ideas().filter(it => it != idea)
+  live others = current.order.ideas().filter(it => it != idea)
   live matches =
-    @others.filter(it => unicode.lower(session.titles[it]).contains(unicode.lower(@query)))
-  live chosen: Size? = @others.first_where(it => is_same_title(session.titles[it], @query))
+    @others.filter(it => unicode.lower(current.titles[it]).contains(unicode.lower(@query)))
+  live chosen: Size? = @others.first_where(it => is_same_title(current.titles[it], @query))
 
   <div class="why">
     <label for="compared">"How does it compare with…"</label>
@@ -77,14 +79,14 @@ view Comparison(idea: Size) {
       text={@query}
       options={@matches}
       on.input={@query = value}
-      on.pick={@query = session.titles[value]}
+      on.pick={@query = current.titles[value]}
     >
-      view row(other) { {session.titles[other]} }
+      view row(other) { {current.titles[other]} }
     </Combobox>
     if @chosen is some(other) {
-      if session.known.leads(idea, other) {
+      if current.order.leads(idea, other) {
         <Reasons high={idea} low={other}/>
-      } else if session.known.leads(other, idea) {
+      } else if current.order.leads(other, idea) {
         <Reasons high={other} low={idea}/>
       } else {
         <p class="verdict">"Your answers don't put these two in order."</p>
@@ -94,12 +96,12 @@ view Comparison(idea: Size) {
 }
 
 view Reasons(high: Size, low: Size) {
-  live verdict = Answer { first: high, second: low, is_tie: session.known.leads(low, high) }
+  live verdict = Answer { first: high, second: low, is_tie: current.order.leads(low, high) }
 
-  <p class="verdict">"{sentence(@verdict, session.titles)}, because you said:"</p>
-  <AnswerList answers={shortest_chain(session.known, high, low)}/>
+  <p class="verdict">"{sentence(@verdict, current.titles)}, because you said:"</p>
+  <AnswerList answers={shortest_chain(current.order, high, low)}/>
   if not @verdict.is_tie {
-    <button on.click={session.revise(@verdict.reversed())}>
+    <button on.click={actions.revise(@verdict.reversed())}>
       "It should be the other way round"
     </button>
   }
@@ -117,13 +119,13 @@ view AnswerList(answers: [Answer]) {
 }
 
 view RenameForm(idea: Size) {
-  var typed: Text = session.titles[idea]
+  var typed: Text = current.titles[idea]
   live title = tidy(@typed)
   live is_taken =
-    session.known.ideas().any(it => it != idea and is_same_title(session.titles[it], @title))
-  live is_ready = not @title.is_blank() and not @is_taken and @title != session.titles[idea]
+    current.order.ideas().any(it => it != idea and is_same_title(current.titles[it], @title))
+  live is_ready = not @title.is_blank() and not @is_taken and @title != current.titles[idea]
 
-  <form on.submit={if @is_ready { session.rename(idea, @title) }}>
+  <form on.submit={if @is_ready { actions.rename(idea, @title) }}>
     <label>"Title" <input value={edit @typed}/></label>
     <button disabled={not @is_ready}>"Rename"</button>
     if @is_taken {

@@ -1,7 +1,8 @@
+import ../current
+import ../draft
 import ../rules/backlog { max_ideas }
 import ../rules/paste { Pasted }
 import ../rules/points { max_points }
-import ../session
 
 // A box to paste ideas into, which says what it found. `room` is how many more ideas would fit.
 pub view ListField(label: Str, pasted: Pasted, room: Int) {
@@ -11,8 +12,8 @@ pub view ListField(label: Str, pasted: Pasted, room: Int) {
       <textarea
         autofocus
         placeholder={"Dark mode | 5\nWork offline | 13\nCalendar sync"}
-        value={session.typed}
-        on.input={session.set_typed(value)}
+        value={draft.text}
+        on.input={draft.set_text(value)}
       ></textarea>
     </label>
     <p class="found muted" class.danger={pasted.titles.size > room} role="status">
@@ -31,8 +32,8 @@ fn describe(pasted: Pasted, room: Int) -> Text {
     return "One idea on each line, with any size after a tab or “|”. Bullets and numbering are taken off."
   }
 
-  sized = pasted.sizes.count((idea, _) => idea >= session.titles.size)
-  resized = pasted.count_resized(session.sizes)
+  sized = pasted.sizes.count((idea, _) => idea >= current.titles.size)
+  resized = pasted.count_resized(current.sizes)
   left_out = pasted.repeat_count - resized
   var found = count.with_noun("idea")
   if sized > 0 { found.add(" ({sized} with a size)") }

@@ -1,8 +1,9 @@
 import icons { Icon }
 import widgets/dialog
 import widgets/menus { Menu, MenuItem }
+import ../actions
 import ../commands { KeysHelp }
-import ../session
+import ../saving
 import ../sharing
 
 pub view MoreMenu() {
@@ -27,9 +28,9 @@ pub view MoreMenu() {
 action start_over() {
   skip if running
 
-  asked_about = copy session.on_screen
+  asked_about = copy saving.snapshot
   detail = "This erases the ideas and answers that are here, and can't be undone."
   if await dialog.confirm("Start a new list?", detail, accept: "Erase", is_destructive: true) {
-    session.erase(asked_about)
+    actions.erase(asked_about)
   }
 }

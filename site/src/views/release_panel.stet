@@ -1,20 +1,21 @@
 // The release's capacity, and how much of it is taken.
+import ../actions
+import ../current
 import ../rules/points { Capacity, max_capacity }
 import ../rules/release { Mark, Release }
-import ../session
 import ../words { points_used }
 import ./mark_badge { MarkBadge }
 import ./points_field { PointsForm }
 
 pub view ReleasePanel() {
   <section class="sheet release" aria-label="Release">
-    if session.planned is some(release) { <Totals release={release}/> }
+    if current.release is some(release) { <Totals release={release}/> }
     <PointsForm
       label="Release capacity"
       noun="capacity"
-      kept={session.capacity}
+      kept={current.capacity}
       most={max_capacity}
-      on.save={session.set_capacity(value.map(it => Capacity(it)))}
+      on.save={actions.set_capacity(value.map(it => Capacity(it)))}
     />
   </section>
 }

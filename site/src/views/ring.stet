@@ -1,6 +1,6 @@
 // A drawing of a circle of answers. The ideas go clockwise from the top, and each link is numbered.
+import ../current
 import ../rules/answer { Answer }
-import ../session
 
 // Positions are in hundredths of the drawing's width.
 const center = 50.0
@@ -23,7 +23,7 @@ pub view Ring(links: [Answer], pointed_at: Size?) {
     for i, link in links key i {
       (x, y) = point(F64(i) * @step, radius)
       <span class="stop" style.left="{x}%" style.top="{y}%">
-        if links.size <= most_titles { <span>{session.titles[link.first]}</span> }
+        if links.size <= most_titles { <span>{current.titles[link.first]}</span> }
       </span>
     }
   </div>

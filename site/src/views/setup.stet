@@ -1,10 +1,14 @@
 // The first screen, where the list is pasted.
 import icons { Icon }
+import ../actions
+import ../current
+import ../draft
+import ../history
 import ../rules/backlog { Top, max_ideas }
 import ../rules/paste { read_list }
 import ../rules/points { Capacity, max_capacity, read_points }
 import ../rules/question { estimate_questions }
-import ../session
+import ../saving
 import ../words { number_or_blank }
 import ./list_field { ListField }
 import ./points_field { PointsField, is_refused }
@@ -36,23 +40,23 @@ view Pitch() {
 }
 
 view ListForm() {
-  var top: Top? = session.top
-  var typed_capacity = number_or_blank(session.capacity)
+  var top: Top? = current.top
+  var typed_capacity = number_or_blank(current.capacity)
   live capacity = read_points(@typed_capacity, max_capacity).map(it => Capacity(it))
-  live pasted = read_list(session.typed, [])
+  live pasted = read_list(draft.text, [])
   live count = @pasted.titles.size
   live is_ready =
     2 <= @count <= max_ideas and @top is not none and not is_refused(@typed_capacity, max_capacity)
 
   <form
     class="sheet"
-    on.submit={if @is_ready { session.start(@pasted, @top else return, @capacity) }}
+    on.submit={if @is_ready { actions.start(@pasted, @top else return, @capacity) }}
   >
-    if session.is_unreadable {
+    if saving.is_unreadable {
       <p class="alert warning">"The list that was saved here couldn't be read."</p>
     }
-    if session.can_undo {
-      <button type="button" on.click={session.step_back()}>
+    if history.can_undo {
+      <button type="button" on.click={actions.undo()}>
         <Icon name={icons.undo_2}/>"Undo the last removal"
       </button>
     }
@@ -68,10 +72,8 @@ view ListForm() {
       <button class="primary" disabled={not @is_ready}>
         "Start comparing"<Icon name={icons.arrow_right}/>
       </button>
-      if session.typed.is_blank() {
-        <button type="button" on.click={session.set_typed(sample.trim())}>
-          "Try a sample list"
-        </button>
+      if draft.text.is_blank() {
+        <button type="button" on.click={draft.set_text(sample.trim())}>"Try a sample list"</button>
       }
     </footer>
   </form>

@@ -1,5 +1,6 @@
 import icons { Icon }
-import ../session
+import ../actions
+import ../history
 import ./add_ideas { AddIdeasDialog }
 import ./more_menu { MoreMenu }
 
@@ -12,8 +13,8 @@ pub view Toolbar() {
       class="ghost icon"
       aria-label="Undo"
       data-tip="Undo"
-      disabled={not session.can_undo}
-      on.click={session.step_back()}
+      disabled={not history.can_undo}
+      on.click={actions.undo()}
     >
       <Icon name={icons.undo_2}/>
     </button>
@@ -21,8 +22,8 @@ pub view Toolbar() {
       class="ghost icon"
       aria-label="Redo"
       data-tip="Redo"
-      disabled={not session.can_redo}
-      on.click={session.step_forward()}
+      disabled={not history.can_redo}
+      on.click={actions.redo()}
     >
       <Icon name={icons.redo_2}/>
     </button>

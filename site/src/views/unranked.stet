@@ -1,13 +1,13 @@
 // The ideas that haven't been put in order, each with the places that it could still take.
+import ../current
 import ../rules/standing { Standing }
-import ../session
 import ../words { place_range }
 import ./idea_link { IdeaLink }
 
 pub view Unranked() {
-  live all = session.lists.unranked
-  live top = session.top_places
-  live so = if session.undecided_count == 0 { ", so no longer asked about" } else { "" }
+  live all = current.ranking.unranked
+  live top = current.top_places
+  live so = if current.undecided_count == 0 { ", so no longer asked about" } else { "" }
 
   if @all.is_empty() { <p class="empty">"Every idea has been put in order."</p> }
   <Group
@@ -40,7 +40,7 @@ view Group(heading: Str, ideas: [Standing], ...div) {
 
 // The track runs from first place to last, and the tick marks where the top ends.
 view RangeBar(range: Standing) {
-  live step = 100.0 / F64(session.titles.size)
+  live step = 100.0 / F64(current.titles.size)
 
   <span class="track" aria-hidden="true">
     <span
@@ -48,6 +48,6 @@ view RangeBar(range: Standing) {
       style.left="{F64(range.best - 1) * @step}%"
       style.width="{F64(range.worst - range.best + 1) * @step}%"
     ></span>
-    <span class="tick" style.left="{F64(session.top_places) * @step}%"></span>
+    <span class="tick" style.left="{F64(current.top_places) * @step}%"></span>
   </span>
 }

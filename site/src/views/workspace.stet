@@ -1,4 +1,5 @@
 // The screen where the ranking is worked out.
+import ../current
 import ../session
 import ./board { Board }
 import ./circle { CircleDialog }
@@ -14,7 +15,7 @@ pub view Workspace() {
     <Toolbar/>
     <main>
       <div class="stage">
-        if session.turn is some(turn) { <Duel turn={turn}/> } else { <Finish/> }
+        if current.turn is some(turn) { <Duel turn={turn}/> } else { <Finish/> }
       </div>
       <div class="results">
         <ReleasePanel/>
@@ -22,7 +23,7 @@ pub view Workspace() {
       </div>
       <section class="sheet details"><Details/></section>
     </main>
-    if session.opened is some(idea) { <IdeaSheet key={idea} idea={idea}/> }
-    if session.pending is some(revision) { <CircleDialog revision={revision}/> }
+    if session.opened_idea is some(idea) { <IdeaSheet key={idea} idea={idea}/> }
+    if session.revision is some(revision) { <CircleDialog revision={revision}/> }
   </div>
 }

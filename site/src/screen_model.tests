@@ -1,6 +1,7 @@
 // No claim covers what's drawn. So these generated sessions read the answers off the screen, work
 // out what follows without any of the rules' code, and hold the rest of the screen to that.
 import test_tabs { BrowserTab, css }
+import ./actions { Choice }
 import ./steps {
   add_idea, answers_listed, asked, change_answer, download_rows, on_one_line, places, start_saved,
   unranked, unranked_titles,
