@@ -2,11 +2,12 @@
 //
 // The ideas that may fit hold a knockout of their own. Each drops out as soon as it's known to fit
 // or not to, so the release isn't put in order for its own sake.
+import ./knockout { Seeking, question_among, top_question }
 import ./order { Order }
 import ./points { Capacity, Points }
-import ./question { Question, choose_opponent, next_question }
+import ./question { Question }
 import ./release { Mark, plan, room_taken }
-import ./standing { Standing, standings }
+import ./standing { standings }
 
 pub fn question_to_ask(order: Order, top: Int, sizes: [Points?], capacity: Capacity?) -> Question? {
   require sizes.size == order.size
@@ -18,9 +19,7 @@ pub fn question_to_ask(order: Order, top: Int, sizes: [Points?], capacity: Capac
   }
 
   // The top is settled first, by the same questions as if there were no capacity.
-  claim if capacity is none or not is_top_settled(order, top) {
-    result == next_question(order, top)
-  }
+  claim if capacity is none or not is_top_settled(order, top) { result == top_question(order, top) }
 
   // The questions stop just when the top is settled and no idea may fit.
   claim (result is none)
@@ -34,7 +33,7 @@ pub fn question_to_ask(order: Order, top: Int, sizes: [Points?], capacity: Capac
 
   claim if result is some(pair) { is_worth_asking(pair, order, top, sizes, capacity) }
 
-  if next_question(order, top) is some(pair) { return pair }
+  if top_question(order, top) is some(pair) { return pair }
   release_question(order, sizes, try capacity)
 }
 
@@ -74,53 +73,20 @@ fn release_question(order: Order, sizes: [Points?], capacity: Capacity) -> Quest
   if open.is_empty() { return none }
 
   // If there's room for most of them, it's quicker to look for those that are left out.
-  seeks_last = 2 * (capacity - release.points) > open.sum(it => room_taken(sizes[it], capacity))
-  if open.any(it => has_stranger(order, it, open)) { return knockout(order, open, seeks_last) }
+  wanted = open.sum(it => room_taken(sizes[it], capacity))
+  seeking = if 2 * (capacity - release.points) > wanted { Seeking.last } else { :first }
+  if open.any(it => has_stranger(order, it, open)) { return question_among(order, open, seeking) }
 
   // They're all in order, so they meet the strongest idea that could still push one of them out.
   outsider = standings(order)
       .filter(
         it => not release.marks[it.idea].is_passed_over and has_stranger(order, it.idea, open)
       )
-      .min_by(it => (it.best, -it.worst))
+      .min_by(it => it.seeding())
     else panic("an idea may fit, but nothing could push it out")
-  knockout(order, open + [outsider.idea], seeks_last)
+  question_among(order, open + [outsider.idea], seeking)
 }
 
 fn has_stranger(order: Order, idea: Size, others: [Size]) -> Bool {
   others.any(other => not order.knows(idea, other))
-}
-
-// Pairs these ideas as `next_question` would if there were no others. To seek the last of them, it
-// turns the order upside down.
-fn knockout(order: Order, ideas: [Size], seeks_last: Bool) -> Question {
-  proved require any a in ideas {
-    any b in ideas { not order.knows(a, b) }
-  }
-
-  claim ideas.has(result.left) and ideas.has(result.right)
-  claim result.left <= result.right and not order.knows(result.left, result.right)
-
-  field = ideas.map(idea => {
-    best = 1 + ideas.count(it => if seeks_last {
-      order.is_before(idea, it)
-    } else {
-      order.is_before(it, idea)
-    })
-
-    Standing { idea, best, worst: best + ideas.count(it => not order.knows(idea, it)) }
-  })
-
-  prove every at, idea in ideas { field[at].idea == idea }
-  challenger = field.filter(it => not it.is_settled()).min_by(it => (it.best, -it.worst))
-    else panic("they're all in order")
-  prove any other in ideas { not order.knows(challenger.idea, other) }
-  strangers = field.filter(it => not order.knows(challenger.idea, it.idea))
-  opponent = choose_opponent(field, challenger, strangers, ideas.size, (a, b) => if seeks_last {
-    order.leads(b, a)
-  } else {
-    order.leads(a, b)
-  })
-
-  Question { left: min(challenger.idea, opponent.idea), right: max(challenger.idea, opponent.idea) }
 }

@@ -11,7 +11,7 @@ fn answer_all(
   before = order.answers.size
   var marks = plan(order, sizes, capacity).marks
   while question_to_ask(order, top, sizes, capacity) is some(pair) {
-    if next_question(order, top) is some(for_top) {
+    if top_question(order, top) is some(for_top) {
       expect pair == for_top
     } else {
       both = [marks[pair.left], marks[pair.right]]
@@ -29,7 +29,7 @@ fn answer_all(
     marks = later
   }
 
-  expect not marks.has(:may_fit) and next_question(order, top) is none
+  expect not marks.has(:may_fit) and top_question(order, top) is none
   order.answers.size - before
 }
 

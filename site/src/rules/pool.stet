@@ -7,7 +7,12 @@ import ./release { Mark, plan }
 import ./standing { Standing, standings }
 
 // A question needs one idea that's undecided. The other may be a rival that could push it out.
-type Role = undecided | rival | out
+// Where there's a choice, the role with the lower `precedence` is tried first.
+table Role  | precedence: Int {
+  undecided | 0
+  rival     | 1
+  out       | 2
+}
 
 // Each idea's role and standing are at that idea's position.
 pub type Pool { roles: List<Role>, all: List<Standing> }
@@ -57,7 +62,7 @@ pub fn Pool.other_than(self, order: Order, avoided: [Question]) -> Question? {
 
   queue = @all.sorted_by(it => {
     mentions = avoided.count(pair => pair.left == it.idea or pair.right == it.idea)
-    (mentions, Int(@roles[it.idea]), it.best, -it.worst)
+    (mentions, @roles[it.idea].precedence, it.seeding())
   })
 
   // Sorting loses no idea, so the loops try every pair.
@@ -79,7 +84,7 @@ pub fn Pool.other_than(self, order: Order, avoided: [Question]) -> Question? {
         }
       }
 
-      pair = Question { left: min(one.idea, other.idea), right: max(one.idea, other.idea) }
+      pair = Question.between(one.idea, other.idea)
       if @has(order, pair) and not avoided.has(pair) { return pair }
     }
   }

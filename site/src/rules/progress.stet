@@ -1,6 +1,6 @@
 // The figures that say how far the work has got.
+import ./knockout { contenders }
 import ./order { Order }
-import ./question { contenders }
 import ./standing { Standing, standings }
 
 pub data Progress {

@@ -1,7 +1,7 @@
 import json
 import ./backlog { Backlog }
 import ./examples { Attempt, FewIdea, beats, few, order_from, order_of, ties }
-import ./question { next_question }
+import ./knockout { top_question }
 import ./revision { Revision }
 
 fn rows(list: [Standing]) -> List<(Int, Int, Int)> {
@@ -90,7 +90,7 @@ fn take_step(edit backlog: Backlog, edit additions: List<Addition>, step: Step) 
   order = copy backlog.order
   match step {
     :reply(kinds) => for kind in kinds {
-      pair = next_question(backlog.order, backlog.top) else return
+      pair = top_question(backlog.order, backlog.top) else return
       (a, b) = (pair.left, pair.right)
       backlog.add_answer([beats(a, b), beats(b, a), ties(a, b)][kind % 3])
     }

@@ -6,6 +6,10 @@ pub data Standing { key idea: Size, best: Int, worst: Int }
 
 pub fn Standing.is_settled(self) -> Bool { @best == @worst }
 
+// Sorts those that could come highest first, and among them, those that have beaten the fewest. So
+// in a knockout, like meets like.
+pub fn Standing.seeding(self) -> (Int, Int) { (@best, -@worst) }
+
 // Returns each idea's standing, at that idea's position.
 pub fn standings(order: Order) -> List<Standing> {
   claim are_standings(result, order)

@@ -5,9 +5,9 @@ import ../current
 import ../draft
 import ../history
 import ../rules/backlog { Top, max_ideas }
+import ../rules/knockout { estimate_questions }
 import ../rules/paste { read_list }
 import ../rules/points { Capacity, max_capacity, read_points }
-import ../rules/question { estimate_questions }
 import ../saving
 import ../words { number_or_blank }
 import ./list_field { ListField }

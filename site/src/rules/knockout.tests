@@ -3,7 +3,7 @@ import ./examples { Attempt, answer_by, beats, few, order_from, order_of, shuffl
 // Returns the number of questions.
 fn answer_all(edit order: Order, truth: [Int], top: Int) -> Int {
   before = order.answers.size
-  while next_question(order, top) is some(pair) {
+  while top_question(order, top) is some(pair) {
     answer = answer_by(truth, pair)
     if not answer.is_within(order.size) or order.contradicts(answer) {
       panic("a needless question")
@@ -36,14 +36,14 @@ test "the top comes out true, and every range holds the true place" (levels: Lev
 
 test "both ideas in a question could still reach the top" (attempts: List<Attempt>) {
   (order, top) = (order_from(attempts), each(1, 2, 4, few))
-  pair = next_question(order, top) else return
+  pair = top_question(order, top) else return
   all = standings(order)
   expect all[pair.left].best <= top and all[pair.right].best <= top
 }
 
 test "winners meet winners" {
   order = order_of(4, [beats(1, 0), beats(2, 3)])
-  expect next_question(order, 4) == Question { left: 1, right: 2 }
+  expect top_question(order, 4) == Question { left: 1, right: 2 }
   expect contenders(standings(order), 4).map(it => it.idea) == [1, 2]
 }
 
