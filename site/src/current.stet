@@ -1,6 +1,7 @@
 // The list as it is now, and all that the views work out from it.
 import ./rules/places { lay_out }
 import ./rules/progress { measure }
+import ./rules/question { Situation }
 import ./rules/ranking { rank }
 import ./rules/release { plan }
 import ./saving
@@ -20,4 +21,10 @@ pub live places = lay_out(@ranking.ranked, @top_places)
 pub live progress = measure(@order, @top)
 pub live release = @capacity.map(it => plan(@order, @sizes, it))
 pub live undecided_count = @release?.count(:may_fit) else 0
-pub live turn = session.waiting.next_turn(@order, @top, @sizes, @capacity)
+
+pub live turn = session.waiting.next_turn(Situation {
+  order: @order,
+  top: @top,
+  sizes: @sizes,
+  capacity: @capacity,
+})

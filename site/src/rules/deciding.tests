@@ -1,4 +1,5 @@
 import ./examples { answer_by, order_of, shuffled }
+import ./points { Capacity, Points }
 
 // Checks each question against the rules, and returns how many there were.
 fn answer_all(
@@ -10,7 +11,7 @@ fn answer_all(
 ) -> Int {
   before = order.answers.size
   var marks = plan(order, sizes, capacity).marks
-  while question_to_ask(order, top, sizes, capacity) is some(pair) {
+  while usual_question(Situation { order, top, sizes, capacity }) is some(pair) {
     if top_question(order, top) is some(for_top) {
       expect pair == for_top
     } else {

@@ -54,6 +54,7 @@ pub fn question_among(order: Order, ideas: [Size], seeking: Seeking) -> Question
     any b in ideas { not order.knows(a, b) }
   }
 
+  claim never panics
   claim ideas.has(result.left) and ideas.has(result.right)
   claim result.left <= result.right and not order.knows(result.left, result.right)
 
@@ -84,6 +85,26 @@ fn next_match(
   top: Int,
   seeking: Seeking,
 ) -> (Standing, Standing)? {
+  proved require every it in field { it.worst >= 0 }
+  proved require every it in field {
+    it.is_settled() or any other in field { not order.knows(it.idea, other.idea) }
+  }
+
+  claim never panics
+  claim (result is none) == every it in field { it.best > top or it.is_settled() }
+  claim if result is some((one, other)) {
+    field.has(one)
+      and field.has(other)
+      and one.best <= top
+      and not order.knows(one.idea, other.idea)
+  }
+
+  // The opponent could make the top, or else it's the best of those that the challenger could meet.
+  claim if result is some((one, other)) {
+    other.best <= top
+      or every it in field { order.knows(one.idea, it.idea) or other.best <= it.best }
+  }
+
   challenger = try open_ideas(field, top).min_by(it => it.seeding())
   strangers = field.filter(it => not order.knows(challenger.idea, it.idea))
   opponent =

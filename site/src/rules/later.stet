@@ -1,9 +1,8 @@
 // The pairs that have been put off, and which question that leaves to ask.
-import ./deciding { is_worth_asking, question_to_ask }
+import ./deciding { usual_question }
 import ./order { Order }
-import ./points { Capacity, Points }
 import ./pool { Pool }
-import ./question { Question }
+import ./question { Question, Situation, is_worth_asking }
 
 const answers_to_wait = 5
 
@@ -36,31 +35,25 @@ pub fn Waiting.put_off(edit self, pair: Question, order: Order) {
   @waits.push(Wait { pair, since: order.answers.size })
 }
 
-pub fn Waiting.next_turn(
-  self,
-  order: Order,
-  top: Int,
-  sizes: [Points?],
-  capacity: Capacity?,
-) -> Turn? {
-  require sizes.size == order.size
+// The question that the page asks.
+pub fn Waiting.next_turn(self, now: Situation) -> Turn? {
   claim never panics
 
   // Later changes neither when the questions stop, nor what may be asked.
-  claim (result is none) == (question_to_ask(order, top, sizes, capacity) is none)
-  claim if result is some(turn) { is_worth_asking(turn.pair, order, top, sizes, capacity) }
+  claim (result is none) == (usual_question(now) is none)
+  claim if result is some(turn) { is_worth_asking(turn.pair, now) }
 
   // With nothing put off, the questions are the usual ones.
-  claim if @waits.is_empty() { result?.pair == question_to_ask(order, top, sizes, capacity) }
+  claim if @waits.is_empty() { result?.pair == usual_question(now) }
 
   // A pair isn't asked during its wait while there's another question to ask, and none that has
   // waited longer is passed by.
   claim every at, wait in @waits {
-    if result?.pair == wait.pair and order.answers.size < wait.since + 5 {
+    if result?.pair == wait.pair and now.order.answers.size < wait.since + 5 {
       every other: Question {
-        if is_worth_asking(other, order, top, sizes, capacity) {
+        if is_worth_asking(other, now) {
           any theirs in @waits[at..] {
-            theirs.pair == other and order.answers.size < theirs.since + 5
+            theirs.pair == other and now.order.answers.size < theirs.since + 5
           }
         }
       }
@@ -70,8 +63,7 @@ pub fn Waiting.next_turn(
   // After five answers it's the question, if it's still worth asking, unless one that has waited
   // longer is.
   claim every at, wait in @waits {
-    if order.answers.size >= wait.since + 5
-        and is_worth_asking(wait.pair, order, top, sizes, capacity) {
+    if now.order.answers.size >= wait.since + 5 and is_worth_asking(wait.pair, now) {
       any theirs in @waits[..=at] { result?.pair == theirs.pair }
     }
   }
@@ -82,46 +74,37 @@ pub fn Waiting.next_turn(
 
   // Later is disabled just when there's no other pair to ask.
   claim if result is some(turn) {
-    turn.can_put_off == any other: Question {
-      other != turn.pair and is_worth_asking(other, order, top, sizes, capacity)
-    }
+    turn.can_put_off == any other: Question { other != turn.pair and is_worth_asking(other, now) }
   }
 
-  usual = try question_to_ask(order, top, sizes, capacity)
-  pool = Pool(order, top, sizes, capacity)
+  usual = try usual_question(now)
+  pool = Pool(now)
   pairs = @waits.map(it => it.pair)
 
   // The answers since may have put a waiting pair in order, or made it needless.
-  needed = @waits.filter(it => pool.has(order, it.pair))
-  pair = if needed.first_where(it => it.is_due(order)) is some(due) {
+  needed = @waits.filter(it => pool.has(now.order, it.pair))
+  pair = if needed.first_where(it => it.is_due(now.order)) is some(due) {
     due.pair
   } else if not pairs.has(usual) {
     usual
   } else {
-    pool.other_than(order, pairs) else needed[0].pair
+    pool.other_than(now.order, pairs) else needed[0].pair
   }
 
   Turn {
     pair,
     was_put_off: pairs.has(pair),
-    can_put_off: pool.other_than(order, [pair]) is not none,
+    can_put_off: pool.other_than(now.order, [pair]) is not none,
   }
 }
 
 // Nobody is stuck on a hard pair: if Later can be pressed, it brings a different question.
-pub proof fn always_moves_on(
-  waiting: Waiting,
-  order: Order,
-  top: Int,
-  sizes: [Points?],
-  capacity: Capacity?,
-) {
-  require sizes.size == order.size
-  claim if waiting.next_turn(order, top, sizes, capacity) returns shown
+pub proof fn always_moves_on(waiting: Waiting, now: Situation) {
+  claim if waiting.next_turn(now) returns shown
       and shown is some(turn)
       and turn.can_put_off
-      and after_putting_off(waiting, turn.pair, order) returns after
-      and after.next_turn(order, top, sizes, capacity) returns next {
+      and after_putting_off(waiting, turn.pair, now.order) returns after
+      and after.next_turn(now) returns next {
     next is some(it) and it.pair != turn.pair
   }
 }

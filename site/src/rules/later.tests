@@ -1,4 +1,5 @@
 import ./examples { answer_by, shuffled }
+import ./points { Capacity, Points }
 import ./release { plan }
 import ./standing { standings }
 
@@ -33,7 +34,7 @@ test "each turn agrees with a model that counts the waits down" (
   (ideas, top) = (drawn[..each(4, 9)], each(1, 3, 9))
   (sizes, capacity) = (ideas.map(it => Points.of(it.size)), Capacity.of(room))
   var order = Order(ideas.size), waiting = Waiting(), model = List<Countdown>(), step = 0
-  while waiting.next_turn(order, top, sizes, capacity) is some(turn) {
+  while waiting.next_turn(Situation { order, top, sizes, capacity }) is some(turn) {
     open = worth_asking(order, top, sizes, capacity)
     needed = model.filter(it => open.has(it.pair))
     expect open.has(turn.pair) and turn.can_put_off == (open.size > 1)
@@ -44,7 +45,8 @@ test "each turn agrees with a model that counts the waits down" (
       expect turn.pair == needed[0].pair
     } else {
       expect not turn.was_put_off
-      expect not needed.is_empty() or turn.pair == question_to_ask(order, top, sizes, capacity)
+      expect not needed.is_empty()
+        or turn.pair == usual_question(Situation { order, top, sizes, capacity })
     }
 
     model.retain(it => it.pair != turn.pair)
@@ -71,7 +73,7 @@ test "each turn agrees with a model that counts the waits down" (
 fn answers_needed(truth: [Int], top: Int, capacity: Capacity?) -> Int {
   sizes: List<Points?> = List.filled(truth.size, 5)
   var order = Order(truth.size), waiting = Waiting(), seen = 0
-  while waiting.next_turn(order, top, sizes, capacity) is some(turn) {
+  while waiting.next_turn(Situation { order, top, sizes, capacity }) is some(turn) {
     seen += Int(not turn.was_put_off)
     answer = answer_by(truth, turn.pair)
     if seen % 10 == 0 and turn.can_put_off and not turn.was_put_off {

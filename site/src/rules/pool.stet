@@ -1,8 +1,6 @@
-// All the pairs that could be asked about now, of which `question_to_ask` picks one.
-import ./deciding { is_worth_asking }
+// All the pairs that could be asked about now, of which `usual_question` picks one.
 import ./order { Order }
-import ./points { Capacity, Points }
-import ./question { Question }
+import ./question { Question, Situation, is_worth_asking }
 import ./release { Mark, plan }
 import ./standing { Standing, standings }
 
@@ -18,19 +16,16 @@ table Role  | precedence: Int {
 pub type Pool { roles: List<Role>, all: List<Standing> }
   claim @all.size == @roles.size and every at, it in @all { it.idea == at and it.worst >= 0 }
 
-pub fn Pool.new(order: Order, top: Int, sizes: [Points?], capacity: Capacity?) -> Pool {
-  require sizes.size == order.size
-  claim every pair: Question {
-    result.has(order, pair) == is_worth_asking(pair, order, top, sizes, capacity)
-  }
+pub fn Pool.new(now: Situation) -> Pool {
+  claim every pair: Question { result.has(now.order, pair) == is_worth_asking(pair, now) }
 
-  all = standings(order)
-  roles: List<Role> = if all.any(it => it.best <= top and not it.is_settled()) {
-    all.map(it => if it.best <= top { Role.undecided } else { :out })
-  } else if capacity is some(points) {
-    plan(order, sizes, points).marks.map(role_in_release)
+  all = standings(now.order)
+  roles: List<Role> = if all.any(it => it.best <= now.top and not it.is_settled()) {
+    all.map(it => if it.best <= now.top { Role.undecided } else { :out })
+  } else if now.capacity is some(points) {
+    plan(now.order, now.sizes, points).marks.map(role_in_release)
   } else {
-    List.filled(order.size, Role.out)
+    List.filled(now.order.size, Role.out)
   }
 
   Pool { roles, all }

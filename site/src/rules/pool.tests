@@ -1,8 +1,9 @@
 import ./examples { beats, order_of }
+import ./points { Capacity, Points }
 
 // Takes every pair from the pool, as in "01 23".
 fn drain(order: Order, top: Int, sizes: [Points?], capacity: Capacity?) -> Text {
-  pool = Pool(order, top, sizes, capacity)
+  pool = Pool(Situation { order, top, sizes, capacity })
   var found = List<Question>()
   while pool.other_than(order, found) is some(pair) {
     expect pool.has(order, pair)
