@@ -1,8 +1,8 @@
 // Whole sessions. Each view's own tests are beside it.
 import test_tabs { css }
 import ./steps {
-  add_idea, answer_in_order, asked, change_answer, entries, places, start_saved, start_with,
-  unranked_titles,
+  add_idea, answer_in_order, asked, change_answer, entries, open_idea, places, start_saved,
+  start_with, unranked_titles,
 }
 
 with test_tabs
@@ -51,7 +51,7 @@ test "a long title fits a phone's screen" {
   expect not tab.overflows_horizontally(css("html"))
     and not tab.overflows_horizontally(css("dialog"))
   tab.press("escape")
-  tab.click(css(".title", text: long))
+  open_idea(tab, long)
   expect not tab.overflows_horizontally(css("dialog"))
 }
 

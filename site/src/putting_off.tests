@@ -1,8 +1,8 @@
 // The Later button, and the pairs that wait.
 import test_tabs { css, open_tab, wait }
 import ./steps {
-  add_idea, answer_in_order, answer_next, question, asked, change_answer, entries, pick, places,
-  set_capacity, set_size, start_saved, start_with, unranked,
+  answer_in_order, answer_next, asked, change_answer, each_change, entries, erase_list, make_change,
+  pick, places, question, set_size, start_list, start_saved, start_with, unranked,
 }
 
 with test_tabs
@@ -139,9 +139,7 @@ test "a second click where Later was puts off a pair with a long title too" {
   tab = open_tab("/")
   (width, height) = each((1280, 800), (960, 700), (375, 667))
   tab.resize(width, height)
-  tab.paste("Paste your ideas", "Dark mode\nWork offline\n{story}\nCalendar sync")
-  tab.type("How many top places matter?", "4")
-  tab.click("Start comparing")
+  start_list(tab, "Dark mode\nWork offline\n{story}\nCalendar sync", top: 4)
   later = tab.bounding_box("Later")
   tab.point_at("Later", later.width / 3.0, later.height / 2.0)
   tab.pointer_down()
@@ -169,31 +167,24 @@ test "a reload, a size, or an answer that's undone forgets the waiting pair" {
 }
 
 test "Redo and every other change to the list forget it too" {
+  // An answer keeps it, and erasing leaves no question, so those two have tests of their own.
+  change = each_change()
+  if change is :answer | :erase { return }
   tab = start_saved(eight, "G>H", 7)
+  set_size(tab, "G", "3")
   set_size(tab, "H", "3")
   tab.click("Undo")
   tab.click("Later")
   expect question(tab) == "CD"
-  match each(0..5) {
-    0 => tab.click(each("Redo", "One more place"))
-    1 => add_idea(tab, each("I", "A | 3"))
-    2 => change_answer(tab, "“G” comes before “H”", each("Put “H” first", "Withdraw this answer"))
-    3 => set_capacity(tab, "10")
-    else => {
-      tab.click(css(".title", text: "F"))
-      tab.type("Title", "Z")
-      tab.click(each("Rename", "Remove this idea"))
-    }
-  }
-
+  make_change(tab, change, "G", "H")
   expect question(tab) == "AB"
 }
 
 test "a new list has no waiting pairs" {
   tab = start_with(eight, 8)
-  for control in ["Later", "More", "Start a new list", "Erase"] { tab.click(control) }
-  tab.type("Paste your ideas", "X\nY\nZ")
-  tab.click("Start comparing")
+  tab.click("Later")
+  erase_list(tab)
+  start_list(tab, "X\nY\nZ")
   expect question(tab) == "XY"
 }
 

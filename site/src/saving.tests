@@ -1,8 +1,8 @@
 // What's been saved outlasts other tabs, and a crash.
 import test_tabs { BrowserTab, css, open_blank_tab, open_tab }
 import ./steps {
-  add_idea, answers_listed, asked, change_answer, copy_text, crash_after, pick, places,
-  set_capacity, start_with,
+  answers_listed, asked, copy_text, crash_after, each_change, make_change, pick, places, start_list,
+  start_with,
 }
 
 with test_tabs
@@ -18,30 +18,10 @@ fn start_work() -> BrowserTab {
   tab
 }
 
-fn make_each_change(tab: BrowserTab) {
-  match each(0..7) {
-    0 => pick(tab, "D")
-    1 => add_idea(tab, "E")
-    2 => change_answer(tab, "“A” comes before “B”", each("Put “B” first", "Withdraw this answer"))
-    3 => tab.click(each("Undo", "Redo", "One more place"))
-    4 => {
-      tab.click(css(".title", text: "D"))
-      tab.type("Title", "Z")
-      tab.click(each("Rename", "Remove this idea"))
-    }
-    5 => if each(true, false) { add_idea(tab, "A | 3") } else { set_capacity(tab, "10") }
-    else => {
-      tab.click("More")
-      tab.click("Start a new list")
-      tab.click("Erase")
-    }
-  }
-}
-
 test "no change is saved over a list that this tab hasn't shown" {
   tab = start_work()
   tab.store(:local, "backlog", newer_list, is_heard: false)
-  make_each_change(tab)
+  make_change(tab, each_change(), "A", "B")
   expect tab.stored(:local, "backlog") == newer_list and asked(tab) == ["X", "Y"]
   expect tab.is_visible(warning) and tab.is_disabled("Undo") and tab.is_disabled("Redo")
   for report in ["Added", "Removed", "comes before"] {
@@ -71,8 +51,7 @@ test "work goes on while the store is full, and is all saved once there's room" 
 test "a new list can be started over a damaged one, whose text is kept" {
   tab = open_tab("/")
   tab.store(:local, "backlog", "damaged")
-  tab.type("Paste your ideas", "A\nB")
-  tab.click("Start comparing")
+  start_list(tab, "A\nB")
   expect asked(tab) == ["A", "B"] and tab.stored(:local, "backlog.unread") == "damaged"
 }
 
@@ -86,7 +65,7 @@ test "every kind of change outlasts a crash" {
   tab = start_work()
   var latest: Text? = none
   crash_after(tab, () => {
-    make_each_change(tab)
+    make_change(tab, each_change(), "A", "B")
     latest = tab.stored(:local, "backlog")
   })
 

@@ -3,8 +3,8 @@
 import test_tabs { BrowserTab, css }
 import ./actions { Choice }
 import ./steps {
-  add_idea, answers_listed, asked, change_answer, download_rows, on_one_line, places, start_saved,
-  unranked, unranked_titles,
+  add_idea, answers_listed, asked, change_answer, download_rows, on_one_line, places, remove_idea,
+  start_saved, unranked, unranked_titles,
 }
 import ./words { ordinal }
 
@@ -162,8 +162,7 @@ test "whatever is done, the screen and the download agree with the answers liste
         answers.retain(it => it != given)
       }
       :remove(at) => if ideas.size > 1 {
-        tab.click(css(".title", text: ideas.remove(Int(at) % ideas.size)))
-        tab.click("Remove this idea")
+        remove_idea(tab, ideas.remove(Int(at) % ideas.size))
         bridged = in_force(tab)
         expect ideas.all(a => ideas.all(b => follows(bridged, a, b) == follows(answers, a, b)))
         answers = bridged

@@ -7,12 +7,18 @@ import ./rules/backlog { Snapshot, Top }
 
 pub const sixteen = "A B C D E F G H I J K L M N O P"
 
-pub fn start_with(list: Str, top: Int, capacity: Str = "") -> BrowserTab {
-  tab = open_tab("/")
-  tab.type("Paste your ideas", list.replace(" ", "\n"))
-  tab.type("How many top places matter?", "{top}")
+// Fills in the first screen's form, with an idea on each line, and starts comparing.
+pub fn start_list(tab: BrowserTab, lines: Str, top: Int? = none, capacity: Str = "") {
+  tab.type("Paste your ideas", lines)
+  if top is some(places) { tab.type("How many top places matter?", "{places}") }
   if not capacity.is_empty() { tab.type("Release capacity", capacity) }
   tab.click("Start comparing")
+}
+
+// Opens a tab and starts a list, whose ideas are one word each, as in "A|3 B".
+pub fn start_with(words: Str, top: Int, capacity: Str = "") -> BrowserTab {
+  tab = open_tab("/")
+  start_list(tab, words.replace(" ", "\n"), top: top, capacity: capacity)
   tab
 }
 
@@ -114,8 +120,28 @@ pub fn add_idea(tab: BrowserTab, title: Str) {
   tab.click("Add to the list")
 }
 
+pub fn open_idea(tab: BrowserTab, title: Str) { tab.click(css(".title", text: title)) }
+
+// On an idea's sheet, picks the first of the others whose title has these letters.
+pub fn compare_with(tab: BrowserTab, letters: Str) {
+  tab.type("How does it compare with…", letters)
+  tab.press("enter")
+}
+
+// Leaves the idea's sheet open.
+pub fn rename_idea(tab: BrowserTab, title: Str, new_title: Str) {
+  open_idea(tab, title)
+  tab.type("Title", new_title)
+  tab.click("Rename")
+}
+
+pub fn remove_idea(tab: BrowserTab, title: Str) {
+  open_idea(tab, title)
+  tab.click("Remove this idea")
+}
+
 pub fn set_size(tab: BrowserTab, title: Str, points: Str) {
-  tab.click(css(".title", text: title))
+  open_idea(tab, title)
   tab.type("Size in points", points)
   tab.click("Set the size")
   tab.click("Close")
@@ -125,6 +151,53 @@ pub fn set_capacity(tab: BrowserTab, points: Str) {
   tab.type("Release capacity", points)
   tab.click("Set the capacity")
 }
+
+pub fn ask_to_erase(tab: BrowserTab) {
+  tab.click("More")
+  tab.click("Start a new list")
+}
+
+pub fn erase_list(tab: BrowserTab) {
+  ask_to_erase(tab)
+  tab.click("Erase")
+}
+
+// Every kind of change to a list.
+pub type Change =
+  | answer
+  | add
+  | paste_size
+  | capacity
+  | top
+  | revise
+  | withdraw
+  | rename
+  | remove
+  | undo
+  | redo
+  | erase
+
+// The page must have an idea D, an answer that `winner` comes before `loser`, and steps to undo and
+// to redo.
+pub fn make_change(tab: BrowserTab, change: Change, winner: Str, loser: Str) {
+  said = "“{winner}” comes before “{loser}”"
+  match change {
+    :answer => tab.click(css(".pick.right"))
+    :add => add_idea(tab, "New")
+    :paste_size => add_idea(tab, "D | 3")
+    :capacity => set_capacity(tab, "10")
+    :top => tab.click("One more place")
+    :revise => change_answer(tab, said, "Put “{loser}” first")
+    :withdraw => change_answer(tab, said, "Withdraw this answer")
+    :rename => rename_idea(tab, "D", "Z")
+    :remove => remove_idea(tab, "D")
+    :undo => tab.click("Undo")
+    :redo => tab.click("Redo")
+    :erase => erase_list(tab)
+  }
+}
+
+pub fn each_change() -> Change { Change.all[each(0..Change.all.size)] }
 
 pub fn copy_text(tab: BrowserTab) -> Text? {
   tab.click("More")

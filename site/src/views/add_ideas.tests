@@ -1,7 +1,7 @@
-import test_tabs { BrowserTab, css }
+import test_tabs { BrowserTab, css, open_tab }
 import ../steps {
   add_idea, asked, change_answer, copy_text, download_rows, entries, on_one_line, pick, places,
-  start_saved, start_with, unranked, unranked_titles,
+  start_list, start_saved, start_with, unranked, unranked_titles,
 }
 
 with test_tabs
@@ -168,7 +168,8 @@ test "estimates that can't be used double no idea, and leave its size alone" {
 }
 
 test "an ending that's no estimate, or a cell with a line break, makes another idea" {
-  tab = start_with("Search|2 Export", 1)
+  tab = open_tab("/")
+  start_list(tab, "Search | 2\nExport")
   tab.click("Add ideas")
   tab.paste("New ideas", "Search\tXL\nExport\t2.0\n\"Dark mode\nfor phones\"\t5")
   expect tab.texts(css(".found")) == [

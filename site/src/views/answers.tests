@@ -1,6 +1,7 @@
 import test_tabs { BrowserTab, css, open_tab, role, wait }
 import ../steps {
-  answers_listed, asked, change_answer, open_answers, pick, sixteen, start_saved, start_with,
+  answers_listed, asked, change_answer, open_answers, pick, remove_idea, sixteen, start_saved,
+  start_with,
 }
 
 with test_tabs
@@ -56,10 +57,7 @@ test "however the answers shift, an open menu is about the pair that it was open
   match each(0..3) {
     0 => tab.press("ctrl+z")
     1 => change_answer(other, "“C” comes before “D”", each("Put “D” first", "Withdraw this answer"))
-    else => {
-      other.click(css(".title", text: each("A", "D")))
-      other.click("Remove this idea")
-    }
+    else => { remove_idea(other, each("A", "D")) }
   }
 
   offers = tab.texts(role(:menuitem)).filter(it => it.starts_with("Put"))
@@ -90,8 +88,7 @@ test "the table fits its box at every width, whatever its rows say" {
   set_time_limit(2m)
   title = each("A", "Supercalifragilistic".repeat(6))
   tab = start_saved("{title} B C D {title}2", "{title}>B B>C C={title}2 C>D", 5)
-  tab.click(css(".title", text: "B"))
-  tab.click("Remove this idea")
+  remove_idea(tab, "B")
   open_answers(tab)
   expect tab.has_text(css("tbody"), "through a removed idea")
   for width in 320..=1280 by 16 {

@@ -1,6 +1,7 @@
 import test_tabs { BrowserTab, css, open_tab }
 import ../steps {
-  answers_listed, asked, change_answer, on_one_line, pick, places, start_saved, start_with,
+  answers_listed, asked, change_answer, compare_with, on_one_line, open_idea, pick, places,
+  start_saved, start_with,
 }
 
 with test_tabs
@@ -48,9 +49,8 @@ test "the drawing has titles for up to six ideas, and only dots for more" {
     ("A B C D E F G", "A>B B>C C>D D>E E>F F>G", "G", 7, ""),
   )
   tab = start_saved(list, said, 1)
-  tab.click(css(".title", text: last))
-  tab.type("How does it compare with…", "A")
-  tab.press("enter")
+  open_idea(tab, last)
+  compare_with(tab, "A")
   tab.click("It should be the other way round")
   expect links(tab).size == size and tab.count(css(".stop")) == size
   expect tab.texts(css(".stop span")).join("") == titles

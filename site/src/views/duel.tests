@@ -1,5 +1,5 @@
 import test_tabs { BoundingBox, css, open_tab }
-import ../steps { asked, open_answers, pick, start_saved, start_with }
+import ../steps { asked, open_answers, open_idea, pick, start_saved, start_with }
 
 with test_tabs
 
@@ -67,7 +67,7 @@ test "an answer that can't be saved still counts, and the person is told" {
 
 test "the arrows still answer after a look at an unranked idea" {
   tab = start_with("A B C D", 4)
-  tab.click(css(".title", text: "C"))
+  open_idea(tab, "C")
   tab.press("escape")
   tab.press("left")
   expect asked(tab) == ["C", "D"]

@@ -1,5 +1,8 @@
 import test_tabs { css, open_tab }
-import ../steps { asked, copy_text, download_rows, pick, start_saved, start_with }
+import ../steps {
+  ask_to_erase, asked, copy_text, download_rows, erase_list, pick, start_list, start_saved,
+  start_with,
+}
 
 with test_tabs
 
@@ -34,9 +37,7 @@ test "starting a new list asks first" {
   tab.click("Start a new list")
   tab.press("escape")
   expect asked(tab) == ["A", "B"]
-  tab.click("More")
-  tab.click("Start a new list")
-  tab.click("Erase")
+  erase_list(tab)
   tab.reload()
   expect tab.value("Paste your ideas") == ""
 }
@@ -44,12 +45,9 @@ test "starting a new list asks first" {
 test "Undo can't bring an erased list back over the new one" {
   tab = start_with("A B C", 1)
   pick(tab, "A")
-  tab.click("More")
-  tab.click("Start a new list")
-  tab.click("Erase")
+  erase_list(tab)
   expect not tab.is_visible("Undo the last removal")
-  tab.type("Paste your ideas", "X\nY")
-  tab.click("Start comparing")
+  start_list(tab, "X\nY")
   tab.press("ctrl+z")
   expect asked(tab) == ["X", "Y"] and tab.is_disabled("Undo")
 }
@@ -69,14 +67,10 @@ test "a large tie for first is counted, and not spelled out" {
 
 test "Erase spares a list that another tab made while the question was open" {
   tab = start_with("A B", 1)
-  tab.click("More")
-  tab.click("Start a new list")
+  ask_to_erase(tab)
   other = open_tab("/")
-  other.click("More")
-  other.click("Start a new list")
-  other.click("Erase")
-  other.type("Paste your ideas", "X\nY\nZ")
-  other.click("Start comparing")
+  erase_list(other)
+  start_list(other, "X\nY\nZ")
   pick(other, "Y")
   tab.click("Erase")
   expect asked(other) == ["Y", "Z"] and asked(tab) == ["Y", "Z"]

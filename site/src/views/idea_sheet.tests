@@ -1,14 +1,10 @@
-import test_tabs { BrowserTab, css, open_tab }
-import ../steps { add_idea, answers_listed, asked, pick, places, start_saved, start_with }
+import test_tabs { css, open_tab }
+import ../steps {
+  add_idea, answers_listed, asked, compare_with, open_idea, pick, places, remove_idea, rename_idea,
+  start_saved, start_with,
+}
 
 with test_tabs
-
-fn open_idea(tab: BrowserTab, title: Str) { tab.click(css(".title", text: title)) }
-
-fn compare_with(tab: BrowserTab, start: Str) {
-  tab.type("How does it compare with…", start)
-  tab.press("enter")
-}
 
 test "an idea's sheet explains its order against any other" {
   tab = start_saved("Ant Bee Cat Dog", "Ant>Bee Cat=Bee Ant>Dog", 1)
@@ -53,8 +49,7 @@ test "an idea can be renamed, but not to a blank or to another's title" {
 
 test "removing an idea keeps the others in order, and can be undone" {
   tab = start_saved("A B C", "C>B B>A", 3)
-  open_idea(tab, "B")
-  tab.click("Remove this idea")
+  remove_idea(tab, "B")
   expect places(tab) == ["1 C", "2 A"] and asked(tab).is_empty()
   expect answers_listed(tab) == ["C comes before (through a removed idea) A"]
   expect tab.texts(css(".board dd")) == ["0 pairs", "1 pair"]
@@ -65,8 +60,7 @@ test "removing an idea keeps the others in order, and can be undone" {
 test "a removal is reported, and a kept answer may follow from the others" {
   tab = start_with("A B C D", 4)
   pick(tab, "A C A B")
-  open_idea(tab, "C")
-  tab.click("Remove this idea")
+  remove_idea(tab, "C")
   expect tab.is_visible("Removed “C”.") and places(tab) == ["1 A", "2 B", "3 D"]
   expect tab.count(css(".settled")) == 3
   expect answers_listed(tab) == [
@@ -79,10 +73,7 @@ test "a removal is reported, and a kept answer may follow from the others" {
 
 test "removing every idea leads back to the first screen, and can be undone" {
   tab = start_saved("A B", "A>B", 2)
-  for title in ["B", "A"] {
-    open_idea(tab, title)
-    tab.click("Remove this idea")
-  }
+  for title in ["B", "A"] { remove_idea(tab, title) }
 
   expect tab.is_visible("Paste your ideas")
   tab.click("Undo the last removal")
@@ -94,8 +85,7 @@ test "the sheet closes if another tab changes the list" {
   tab = start_saved("A B C", "A>B B>C", 3)
   open_idea(tab, "C")
   other = open_tab("/")
-  open_idea(other, "A")
-  other.click("Remove this idea")
+  remove_idea(other, "A")
   expect not tab.is_visible("Remove this idea") and places(tab) == ["1 B", "2 C"]
 }
 
@@ -107,12 +97,9 @@ test "removing or renaming an idea leaves the others pencilled in" {
     ("B", "1 C may fall to 3rd, 2 A may fall to 4th, 3 Still open"),
     ("D", "1 C may fall to 2nd, 2 B may fall to 3rd, 3 A may fall to 4th"),
   )
-  open_idea(tab, removed)
-  tab.click("Remove this idea")
+  remove_idea(tab, removed)
   expect places(tab).join(", ") == left
-  open_idea(tab, "C")
-  tab.type("Title", "Z")
-  tab.click("Rename")
+  rename_idea(tab, "C", "Z")
   tab.click("Close")
   expect places(tab).join(", ") == left.replace("C", "Z")
 }
@@ -128,8 +115,7 @@ test "the keys can't undo the idea whose sheet is open, or answer behind it" {
 
 test "an order that was kept from a removed idea isn't given as her own answer" {
   tab = start_saved("A B C", "A>B B>C", 3)
-  open_idea(tab, "B")
-  tab.click("Remove this idea")
+  remove_idea(tab, "B")
   open_idea(tab, "A")
   compare_with(tab, "C")
   expect tab.texts(css(".why li p")) == ["A comes before (through a removed idea) C"]
@@ -137,8 +123,7 @@ test "an order that was kept from a removed idea isn't given as her own answer" 
 
 test "wherever answers are listed, they read as they do in the table" {
   tab = start_saved("A B C D", each("A>B B>C C>D", "A=B B=C C>D"), 3)
-  open_idea(tab, "B")
-  tab.click("Remove this idea")
+  remove_idea(tab, "B")
   listed = answers_listed(tab).sorted()
   open_idea(tab, "C")
   expect tab.texts(css(".own li p")).sorted() == listed
@@ -153,9 +138,7 @@ test "wherever answers are listed, they read as they do in the table" {
 test "a title that's typed on the sheet keeps an ending that looks like an estimate" {
   tab = start_saved("A B", "A>B", 2)
   title = each("A | 0.5", "A | ?", "A | 5")
-  tab.click(css(".title", text: "A"))
-  tab.type("Title", title)
-  tab.click("Rename")
+  rename_idea(tab, "A", title)
   tab.reload()
   expect places(tab) == ["1 {title}", "2 B"]
 }

@@ -1,5 +1,5 @@
 import test_tabs { css, open_tab }
-import ../steps { pick, places, set_size, start_with, unranked }
+import ../steps { open_idea, pick, places, rename_idea, set_size, start_with, unranked }
 
 with test_tabs
 
@@ -20,7 +20,7 @@ test "a size shows whether its idea is ranked or not, and is saved, shared and u
 test "the sheet refuses anything but a size, and says why" {
   tab = start_with("A B", 2)
   set_size(tab, "A", "4")
-  tab.click(css(".title", text: "A"))
+  open_idea(tab, "A")
   tab.type("Size in points", each("1000", "0", "-3", "2.5", "many"))
   tab.press("enter")
   expect tab.is_visible("Use a whole number from 1 to 999.") and tab.is_disabled("Set the size")
@@ -31,9 +31,7 @@ test "the sheet refuses anything but a size, and says why" {
 test "a size outlasts a new title, and is cleared by its button or by a blank" {
   tab = start_with("A B", 2)
   set_size(tab, "B", "4")
-  tab.click(css(".title", text: "B"))
-  tab.type("Title", "Z | 9")
-  tab.click("Rename")
+  rename_idea(tab, "B", "Z | 9")
   expect tab.value("Size in points") == "4"
   if each(true, false) {
     tab.click("Clear the size")

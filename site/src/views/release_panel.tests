@@ -1,8 +1,8 @@
 import test_tabs { BrowserTab, css, open_tab }
 import ../steps {
   add_idea, answer_in_order, answers_listed, asked, change_answer, copy_text, download_rows,
-  entries, marked, on_one_line, pick, places, set_capacity, set_size, start_with, unranked,
-  unranked_titles,
+  entries, erase_list, marked, on_one_line, open_idea, pick, places, remove_idea, set_capacity,
+  set_size, start_list, start_with, unranked, unranked_titles,
 }
 
 with test_tabs
@@ -13,8 +13,7 @@ fn tally(tab: BrowserTab) -> Text { tab.texts(css(".tally div")).map(on_one_line
 
 test "with no capacity, pasted sizes show and nothing has a mark" {
   tab = open_tab("/")
-  tab.type("Paste your ideas", "A | 3\nB\t5\n- C|8\nWindows 11\nE | 0\nF | 2.5\na | 4")
-  tab.click("Start comparing")
+  start_list(tab, "A | 3\nB\t5\n- C|8\nWindows 11\nE | 0\nF | 2.5\na | 4")
   expect entries(tab) == ["A 4 points", "B 5 points", "C 8 points", "E", "F", "Windows 11"]
   expect total(tab) == "" and tab.count(css(".mark")) == 0
 }
@@ -75,7 +74,7 @@ test "keys in the capacity's field answer nothing" {
 
 test "a new list starts with no capacity" {
   tab = start_with("A B", 1, capacity: "10")
-  for control in ["More", "Start a new list", "Erase"] { tab.click(control) }
+  erase_list(tab)
   expect tab.value("Release capacity") == ""
 }
 
@@ -130,8 +129,7 @@ test "the marks follow a revision, and equal ideas go in together" {
 
 test "the marks follow a removal" {
   tab = decide_release()
-  tab.click(css(".title", text: "C"))
-  tab.click("Remove this idea")
+  remove_idea(tab, "C")
   expect marked(tab, "Fits") == "A B D" and total(tab) == "10 of 10 points"
 }
 
@@ -188,7 +186,7 @@ test "they give whichever of the two there is, for pencilled and unranked ideas 
 
 test "an idea's sheet shows its mark, which follows its size" {
   tab = decide_release()
-  tab.click(css(".title", text: "C"))
+  open_idea(tab, "C")
   expect tab.texts(css("dialog .mark")) == ["Won't fit"]
   tab.type("Size in points", "2")
   tab.press("enter")
