@@ -1,8 +1,8 @@
 // Whole sessions. Each view's own tests are beside it.
 import test_tabs { css }
 import ./steps {
-  add_idea, answer_in_order, asked, change_answer, entries, open_idea, places, start_saved,
-  start_with, unranked_titles,
+  add_idea, answer_in_order, asked, change_answer, entries, open_idea, pick_earlier, places,
+  start_saved, start_with, unranked_titles,
 }
 
 with test_tabs
@@ -17,7 +17,7 @@ test "sixty ideas are ranked, and each shows exactly once all the way" {
   while asked(tab) is [left, right] {
     is_new = seen.add([left, right])
     expect is_new and tab.texts(css(".title")).sorted() == titles.sorted()
-    tab.press(if left < right { "left" } else { "right" })
+    pick_earlier(tab)
 
     // It takes 59 answers to put any one idea in order with all the others.
     expect (unranked_titles(tab).size == 60) == (seen.size <= 58)

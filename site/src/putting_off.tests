@@ -24,22 +24,22 @@ test "a pair that's put off comes back after five answers, and Later is no answe
 
 test "two pairs wait at once, and come back in the order that they were put off" {
   tab = start_with(eight, 8)
-  tab.press("l")
+  tab.click("Later")
   expect question(tab) == "CD"
-  tab.press("l")
+  tab.click("Later")
   expect answer_next(tab, 5).all(it => not it.starts_with("AB") and not it.starts_with("CD"))
   expect answer_next(tab, 2) == ["AB again", "CD again"]
 }
 
 test "each pair has its own five answers, which start afresh if it's put off again" {
   tab = start_with(eight + " I J K L", 12)
-  tab.press("l")
+  tab.click("Later")
   answer_next(tab, 2)
   expect question(tab) == "GH"
-  tab.press("l")
+  tab.click("Later")
   answer_next(tab, 3)
   expect question(tab) == "AB again"
-  tab.press("l")
+  tab.click("Later")
   seen = answer_next(tab, 6)
   expect seen.find("GH again") == 2 and seen.find("AB again") == 5
 }
@@ -211,8 +211,8 @@ test "each tab has its own waiting pairs, and forgets them when the other answer
   other = open_tab("/")
   wait(5s)
   expect question(other) == "AB" and question(tab) == "CD"
-  other.press("l")
-  other.press("l")
+  other.click("Later")
+  other.click("Later")
   expect question(other) == "EF" and question(tab) == "CD"
   pick(other, "E")
   expect question(other) == "GH" and question(tab) == "AB"

@@ -152,7 +152,9 @@ test "whatever is done, the screen and the download agree with the answers liste
       }
       :later => if not asked(tab).is_empty() {
         (pair, rows, can_go) = (asked(tab), places(tab), tab.is_enabled("Later"))
-        tab.press("l")
+
+        // A disabled button can't be clicked, but its key can still be pressed.
+        if can_go { tab.click("Later") } else { tab.press("l") }
         expect (asked(tab) != pair) == can_go and places(tab) == rows
       }
       :flip(at, link) => answers = change_mind(tab, answers, at, link, makes_tie: false)

@@ -1,6 +1,6 @@
 // The question has to be on the screen. These need a layout, so they run in Chromium.
 import test_tabs { BrowserTab, css, open_tab, wait }
-import ./steps { asked, open_answers, sixteen, start_saved, start_with }
+import ./steps { answer_next, asked, open_answers, sixteen, start_saved, start_with }
 
 with test_tabs
 
@@ -18,8 +18,7 @@ fn scroll_until(tab: BrowserTab, target: Str, y: F64) {
 test "an arrow in the table of answers shows the question, and only the next one answers it" {
   tab = start_with(sixteen, 16)
   tab.resize(960, 700)
-  for _ in 0..20 { tab.press("left") }
-
+  answer_next(tab, 20)
   open_answers(tab)
   scroll_until(tab, css("table"), 0.0)
   tab.click(css("tbody tr:first-child td:first-child"))

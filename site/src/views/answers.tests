@@ -1,7 +1,7 @@
 import test_tabs { BrowserTab, css, open_tab, role, wait }
 import ../steps {
-  answers_listed, asked, change_answer, open_answers, pick, remove_idea, sixteen, start_saved,
-  start_with,
+  answer_next, answers_listed, asked, change_answer, open_answers, pick, remove_idea, sixteen,
+  start_saved, start_with,
 }
 
 with test_tabs
@@ -75,8 +75,7 @@ fn table_fits(tab: BrowserTab) -> Bool {
 
 test "every Change button shows whole" {
   tab = start_with(sixteen, 16)
-  for _ in 0..20 { tab.press("left") }
-
+  answer_next(tab, 20)
   open_answers(tab)
   for width in [960, 375, 930] {
     tab.resize(width, 700)
