@@ -1,4 +1,4 @@
-import ./examples { answer_by, order_of, shuffled }
+import ./examples { Drawn, Room, answer_by, order_of, shuffled }
 import ./points { Capacity, Points }
 
 // Checks each question against the rules, and returns how many there were.
@@ -19,12 +19,7 @@ fn answer_all(
       expect both.has(:may_fit) and not both.has(:too_big) and not both.has(:no_size)
     }
 
-    answer = answer_by(truth, pair)
-    if not answer.is_within(order.size) or order.knows(answer.first, answer.second) {
-      panic("a needless question")
-    }
-
-    order.add(answer)
+    answer_by(edit order, truth, pair)
     later = plan(order, sizes, capacity).marks
     expect order.ideas().all(it => marks[it] == :may_fit or later[it] == marks[it])
     marks = later
@@ -34,10 +29,6 @@ fn answer_all(
   order.answers.size - before
 }
 
-// A size of nought stands for none.
-type Small = Int where 0 <= it < 12
-type Room = Int where 1 <= it <= 40
-data Drawn { level: Small, size: Small }
 type Ideas = List<Drawn> where it.size <= 14
 
 test "the release comes out true, whatever the sizes and the ties" (ideas: Ideas, capacity: Room) {

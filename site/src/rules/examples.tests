@@ -9,6 +9,12 @@ pub const few = 7
 pub type FewIdea = Int where 0 <= it < few
 pub data Attempt { first: FewIdea, second: FewIdea, kind: u8 }
 
+// Small numbers, so that ideas often tie and a release is often just full. A size of nought stands
+// for none.
+pub type Small = Int where 0 <= it < 12
+pub type Room = Int where 1 <= it <= 40
+pub data Drawn { level: Small, size: Small }
+
 pub fn beats(first: Size, second: Size) -> Answer { Answer { first, second } }
 
 pub fn ties(first: Size, second: Size) -> Answer { Answer { first, second, is_tie: true } }
@@ -33,10 +39,18 @@ pub fn order_from(attempts: [Attempt]) -> Order {
 }
 
 // Answers as someone would whose mind is made up. The lower an idea's number, the sooner it comes.
-pub fn answer_by(truth: [Int], pair: Question) -> Answer {
+pub fn answer_by(edit order: Order, truth: [Int], pair: Question) {
   (left, right) = (pair.left, pair.right)
-  if truth[left] == truth[right] { return ties(left, right) }
-  if truth[left] < truth[right] { beats(left, right) } else { beats(right, left) }
+  answer = if truth[left] == truth[right] {
+    ties(left, right)
+  } else if truth[left] < truth[right] {
+    beats(left, right)
+  } else {
+    beats(right, left)
+  }
+
+  if not answer.is_within(order.size) or order.knows(left, right) { panic("a needless question") }
+  order.add(answer)
 }
 
 pub fn shuffled(size: Size, seed: u64) -> List<Int> {

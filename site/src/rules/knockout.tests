@@ -1,16 +1,9 @@
-import ./examples { Attempt, answer_by, beats, few, order_from, order_of, shuffled }
+import ./examples { Attempt, Small, answer_by, beats, few, order_from, order_of, shuffled }
 
 // Returns the number of questions.
 fn answer_all(edit order: Order, truth: [Int], top: Int) -> Int {
   before = order.answers.size
-  while top_question(order, top) is some(pair) {
-    answer = answer_by(truth, pair)
-    if not answer.is_within(order.size) or order.contradicts(answer) {
-      panic("a needless question")
-    }
-
-    order.add(answer)
-  }
+  while top_question(order, top) is some(pair) { answer_by(edit order, truth, pair) }
 
   order.answers.size - before
 }
@@ -20,10 +13,9 @@ fn questions_for(truth: [Int], top: Int) -> Int {
   answer_all(edit order, truth, top)
 }
 
-type Level = Int where 0 <= it < 12
-type Levels = List<Level> where it.size <= 14
+type Levels = List<Small> where it.size <= 14
 
-test "the top comes out true, and every range holds the true place" (levels: Levels, top: Level) {
+test "the top comes out true, and every range holds the true place" (levels: Levels, top: Small) {
   truth = levels.map(level => Int(level))
   var order = Order(truth.size)
   _ = answer_all(edit order, truth, top)

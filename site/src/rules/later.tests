@@ -1,4 +1,4 @@
-import ./examples { answer_by, shuffled }
+import ./examples { Drawn, Room, answer_by, shuffled }
 import ./points { Capacity, Points }
 import ./release { plan }
 import ./standing { standings }
@@ -20,10 +20,6 @@ fn worth_asking(order: Order, top: Int, sizes: [Points?], capacity: Capacity?) -
   })
 }
 
-// A size or a capacity of nought stands for none.
-type Small = Int where 0 <= it < 12
-type Room = Int where 0 <= it <= 30
-data Drawn { level: Small, size: Small }
 data Countdown { pair: Question, answers_left: Int }
 
 test "each turn agrees with a model that counts the waits down" (
@@ -32,7 +28,7 @@ test "each turn agrees with a model that counts the waits down" (
   presses: List<Bool>,
 ) {
   (ideas, top) = (drawn[..each(4, 9)], each(1, 3, 9))
-  (sizes, capacity) = (ideas.map(it => Points.of(it.size)), Capacity.of(room))
+  (sizes, capacity) = (ideas.map(it => Points.of(it.size)), each(none, Capacity.of(room)))
   var order = Order(ideas.size), waiting = Waiting(), model = List<Countdown>(), step = 0
   while waiting.next_turn(Situation { order, top, sizes, capacity }) is some(turn) {
     open = worth_asking(order, top, sizes, capacity)
@@ -54,12 +50,7 @@ test "each turn agrees with a model that counts the waits down" (
       waiting.put_off(turn.pair, order)
       model.push(Countdown { pair: turn.pair, answers_left: 5 })
     } else {
-      answer = answer_by(ideas.map(it => Int(it.level)), turn.pair)
-      if not answer.is_within(order.size) or order.contradicts(answer) {
-        panic("a needless question")
-      }
-
-      order.add(answer)
+      answer_by(edit order, ideas.map(it => Int(it.level)), turn.pair)
       for edit it in model { it.answers_left -= 1 }
     }
 
@@ -75,13 +66,10 @@ fn answers_needed(truth: [Int], top: Int, capacity: Capacity?) -> Int {
   var order = Order(truth.size), waiting = Waiting(), seen = 0
   while waiting.next_turn(Situation { order, top, sizes, capacity }) is some(turn) {
     seen += Int(not turn.was_put_off)
-    answer = answer_by(truth, turn.pair)
     if seen % 10 == 0 and turn.can_put_off and not turn.was_put_off {
       waiting.put_off(turn.pair, order)
-    } else if answer.is_within(order.size) and not order.contradicts(answer) {
-      order.add(answer)
     } else {
-      panic("a needless question")
+      answer_by(edit order, truth, turn.pair)
     }
   }
 

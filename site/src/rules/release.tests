@@ -1,5 +1,5 @@
 import ./answer { Answer }
-import ./examples { Attempt, beats, order_from, order_of, ties }
+import ./examples { Attempt, Room, Small, beats, order_from, order_of, ties }
 
 test "a small idea doesn't jump the queue" {
   release = plan(order_of(4, [beats(0, 1), beats(1, 2), beats(2, 3)]), [3, 5, 8, 2], 10)
@@ -44,10 +44,6 @@ fn shipped(places: [Int], sizes: [Int], capacity: Int) -> List<Int> {
 
   taken
 }
-
-// Nought stands for no size.
-type Small = Int where 0 <= it <= 6
-type Room = Int where 1 <= it <= 16
 
 test "the marks match a trial of every way to finish" (
   attempts: List<Attempt>,
