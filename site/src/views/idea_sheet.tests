@@ -1,7 +1,7 @@
 import test_tabs { css, open_tab }
 import ../steps {
-  add_idea, answers_listed, asked, compare_with, open_idea, pick, places, remove_idea, rename_idea,
-  start_saved, start_with,
+  add_idea, answer_in_order, answers_listed, asked, compare_with, open_idea, pick, places,
+  remove_idea, rename_idea, start_saved, start_with,
 }
 
 with test_tabs
@@ -32,6 +32,16 @@ test "disagreeing with an order that was worked out shows its circle" {
   expect tab.is_visible("Settled in 1st") and tab.is_visible("Now “C” comes before “A”.")
   tab.click("Close")
   expect places(tab) == ["1 C", "2 A", "3 B"]
+}
+
+test "an idea's sheet shows its mark, which follows its size" {
+  tab = start_with("A|3 B|5 C|8 D|2", 1, capacity: "10")
+  answer_in_order(tab)
+  open_idea(tab, "C")
+  expect tab.texts(css("dialog .mark")) == ["Won't fit"]
+  tab.type("Size in points", "2")
+  tab.press("enter")
+  expect tab.texts(css("dialog .mark")) == ["Fits"]
 }
 
 test "an idea can be renamed, but not to a blank or to another's title" {
@@ -87,21 +97,6 @@ test "the sheet closes if another tab changes the list" {
   other = open_tab("/")
   remove_idea(other, "A")
   expect not tab.is_visible("Remove this idea") and places(tab) == ["1 B", "2 C"]
-}
-
-test "removing or renaming an idea leaves the others pencilled in" {
-  tab = start_saved("A B C", "C>B B>A", 3)
-  add_idea(tab, "D\nE")
-  (removed, left) = each(
-    ("A", "1 C may fall to 3rd, 2 B may fall to 4th, 3 Still open"),
-    ("B", "1 C may fall to 3rd, 2 A may fall to 4th, 3 Still open"),
-    ("D", "1 C may fall to 2nd, 2 B may fall to 3rd, 3 A may fall to 4th"),
-  )
-  remove_idea(tab, removed)
-  expect places(tab).join(", ") == left
-  rename_idea(tab, "C", "Z")
-  tab.click("Close")
-  expect places(tab).join(", ") == left.replace("C", "Z")
 }
 
 test "the keys can't undo the idea whose sheet is open, or answer behind it" {

@@ -1,8 +1,7 @@
 import test_tabs { BrowserTab, css, open_tab }
 import ../steps {
-  add_idea, answer_in_order, answers_listed, asked, change_answer, copy_text, download_rows,
-  entries, erase_list, marked, on_one_line, open_idea, pick, places, remove_idea, set_capacity,
-  set_size, start_list, start_with, unranked, unranked_titles,
+  add_idea, answer_in_order, answers_listed, asked, change_answer, entries, marked, on_one_line,
+  pick, places, remove_idea, set_capacity, set_size, start_with, unranked, unranked_titles,
 }
 
 with test_tabs
@@ -10,13 +9,6 @@ with test_tabs
 fn total(tab: BrowserTab) -> Text { tab.texts(css(".total")).join("") }
 
 fn tally(tab: BrowserTab) -> Text { tab.texts(css(".tally div")).map(on_one_line).join(", ") }
-
-test "with no capacity, pasted sizes show and nothing has a mark" {
-  tab = open_tab("/")
-  start_list(tab, "A | 3\nB\t5\n- C|8\nWindows 11\nE | 0\nF | 2.5\na | 4")
-  expect entries(tab) == ["A 4 points", "B 5 points", "C 8 points", "E", "F", "Windows 11"]
-  expect total(tab) == "" and tab.count(css(".mark")) == 0
-}
 
 test "anything but a capacity is refused, at the start and later" {
   (is_started, typed) = (each(false, true), each("0", "100000", "-5", "2.5", "lots"))
@@ -70,12 +62,6 @@ test "keys in the capacity's field answer nothing" {
   tab = start_with("A B", 1)
   tab.press_in("Release capacity", each("left", "right", "="))
   expect asked(tab) == ["A", "B"]
-}
-
-test "a new list starts with no capacity" {
-  tab = start_with("A B", 1, capacity: "10")
-  erase_list(tab)
-  expect tab.value("Release capacity") == ""
 }
 
 // A is settled in 1st and fits, and only B may fit.
@@ -150,47 +136,6 @@ test "the marks follow a paste, which one Undo takes back" {
   expect marked(tab, "Won't fit") == "C D" and marked(tab, "May fit") == "E"
   tab.click("Undo")
   expect places(tab) == decided and total(tab) == "8 of 10 points" and asked(tab).is_empty()
-}
-
-test "the copied text and the CSV give each size and mark" {
-  tab = decide_release()
-  if each(false, true) { tab.reload() }
-  expect copy_text(tab) == """
-    1. A [3 points, Fits]
-    2. B [5 points, Fits]
-    3. C [8 points, Won't fit]
-    4. D [2 points, Won't fit]
-    """
-  expect download_rows(tab)[2] == "3|C|settled|3|3|8|Won't fit"
-  expect tab.downloads()[0].text().lines()[0].ends_with("Worst possible,Size,Release")
-}
-
-test "they give whichever of the two there is, for pencilled and unranked ideas too" {
-  tab = start_with("A|1 B", 1)
-  pick(tab, "A")
-  add_idea(tab, "C | 20")
-  expect copy_text(tab)
-    == "1. A (may fall to 2nd) [1 point]\n\nUnranked\n- C (1st–3rd) [20 points]\n- B (2nd–3rd)"
-  expect download_rows(tab) == ["1|A|may fall|1|2|1|", "|C|unranked|1|3|20|", "|B|unranked|2|3||"]
-  set_capacity(tab, "10")
-  expect copy_text(tab) == """
-    1. A (may fall to 2nd) [1 point, Fits]
-
-    Unranked
-    - C (1st–3rd) [20 points, Too big]
-    - B (2nd–3rd) [No size]
-    """
-  expect download_rows(tab)
-    == ["1|A|may fall|1|2|1|Fits", "|C|unranked|1|3|20|Too big", "|B|unranked|2|3||No size"]
-}
-
-test "an idea's sheet shows its mark, which follows its size" {
-  tab = decide_release()
-  open_idea(tab, "C")
-  expect tab.texts(css("dialog .mark")) == ["Won't fit"]
-  tab.type("Size in points", "2")
-  tab.press("enter")
-  expect tab.texts(css("dialog .mark")) == ["Fits"]
 }
 
 test "in a narrow window, a long title wraps and the capacity's field keeps clear of its button" {

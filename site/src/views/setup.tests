@@ -1,5 +1,5 @@
 import test_tabs { css, open_tab }
-import ../steps { entries, start_with, unranked_titles }
+import ../steps { entries, start_list, start_with, unranked_titles }
 
 with test_tabs
 
@@ -48,6 +48,13 @@ test "a list that's half typed outlasts a reload" {
   tab.type("Paste your ideas", "Search\nExport")
   tab.reload()
   expect tab.value("Paste your ideas") == "Search\nExport"
+}
+
+test "with no capacity, pasted sizes show and nothing has a mark" {
+  tab = open_tab("/")
+  start_list(tab, "A | 3\nB\t5\n- C|8\nWindows 11\nE | 0\nF | 2.5\na | 4")
+  expect entries(tab) == ["A 4 points", "B 5 points", "C 8 points", "E", "F", "Windows 11"]
+  expect tab.count(css(".total")) == 0 and tab.count(css(".mark")) == 0
 }
 
 test "a new list's estimates stay out of its titles, whether or not they can be used" {
