@@ -1,8 +1,20 @@
 // Undo and Redo.
-import test_tabs
-import ./steps { set_capacity, start_with }
+import test_tabs { css }
+import ./steps { asked, pick, set_capacity, start_with }
 
 with test_tabs
+
+test "Undo asks the question again, and Redo brings the answer back" {
+  tab = start_with("A B C D", 4)
+  pick(tab, "B D")
+  tab.click("Undo")
+  expect asked(tab) == ["C", "D"] and not tab.has_text(css(".news"), "“D”")
+  tab.press("ctrl+z")
+  expect asked(tab) == ["A", "B"]
+  tab.click("Redo")
+  tab.press("ctrl+shift+z")
+  expect asked(tab) == ["B", "D"] and tab.is_disabled("Redo")
+}
 
 test "Undo goes back 300 steps, and no further" {
   set_time_limit(3m)

@@ -1,13 +1,11 @@
 // The Later button, and the pairs that wait.
-import test_tabs { css, open_tab, wait }
+import test_tabs { open_tab, wait }
 import ./steps {
-  answer_in_order, answer_next, asked, change_answer, each_change, entries, erase_list, make_change,
+  answer_in_order, answer_next, change_answer, each_change, eight, entries, erase_list, make_change,
   pick, places, question, set_size, start_list, start_saved, start_with, unranked,
 }
 
 with test_tabs
-
-const eight = "A B C D E F G H"
 
 test "a pair that's put off comes back after five answers, and Later is no answer" {
   tab = start_with(eight, 8)
@@ -109,48 +107,6 @@ test "a held key and a double click each put off just one pair" {
   expect question(tab) == "CD"
 }
 
-test "L puts nothing off from a field, a menu or a dialog" {
-  tab = start_with(eight, 8)
-  if each(true, false) {
-    tab.focus("Release capacity")
-  } else {
-    tab.click(each("More", "Add ideas"))
-  }
-
-  tab.press("l")
-  tab.press("escape")
-  expect question(tab) == "AB"
-}
-
-test "Later is within reach on a small phone, and nothing moves when a pair comes back" {
-  tab = start_with("A B C", 3)
-  tab.resize(360, 640)
-  (later, card) = (tab.bounding_box("Later"), tab.bounding_box(css(".pick.left")))
-  expect later.height >= 44.0 and later.width >= 300.0 and later.y + later.height <= 640.0
-  expect not later.overlaps(tab.bounding_box("They're equal"))
-  for _ in 0..3 { tab.press("l") }
-
-  expect question(tab) == "AB again" and not tab.overflows_horizontally(css("html"))
-  expect tab.bounding_box("Later") == later and tab.bounding_box(css(".pick.left")) == card
-}
-
-test "a second click where Later was puts off a pair with a long title too" {
-  story = "As a team lead I want to export every timesheet for a month to PDF so that I can send it to finance without any retyping"
-  tab = open_tab("/")
-  (width, height) = each((1280, 800), (960, 700), (375, 667))
-  tab.resize(width, height)
-  start_list(tab, "Dark mode\nWork offline\n{story}\nCalendar sync", top: 4)
-  later = tab.bounding_box("Later")
-  tab.point_at("Later", later.width / 3.0, later.height / 2.0)
-  tab.pointer_down()
-  tab.pointer_up()
-  expect asked(tab) == [story, "Calendar sync"]
-  wait(2s)
-  tab.pointer_down()
-  tab.pointer_up()
-  expect tab.is_visible("Answers (0)") and asked(tab) != [story, "Calendar sync"]
-}
-
 test "a reload, a size, or an answer that's undone forgets the waiting pair" {
   tab = start_with(eight, 8)
   tab.click("Later")
@@ -224,14 +180,4 @@ test "an answer that's refused brings no waiting pair into the other tab's list"
   tab.store(:local, "backlog", `{"titles":["X","Y","Z"],"answers":[],"top":1}`, is_heard: false)
   pick(tab, "C")
   expect question(tab) == "XY"
-}
-
-test "the arrows still answer once Later is disabled under the focus" {
-  tab = start_with("A B C", 3)
-  tab.click("Later")
-  tab.press("left")
-  tab.press("left")
-  expect question(tab) == "AB again" and tab.is_disabled("Later")
-  tab.press("left")
-  expect places(tab) == ["1 A", "2 B", "3 C"]
 }

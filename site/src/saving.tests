@@ -1,8 +1,8 @@
-// What's been saved outlasts other tabs, and a crash.
+// What's been saved outlasts other tabs, a full store, a crash and a new version of the page.
 import test_tabs { BrowserTab, css, open_blank_tab, open_tab }
 import ./steps {
   answers_listed, asked, copy_text, crash_after, each_change, make_change, pick, places, start_list,
-  start_with,
+  start_with, unranked,
 }
 
 with test_tabs
@@ -16,6 +16,14 @@ fn start_work() -> BrowserTab {
   pick(tab, "A C")
   tab.click("Undo")
   tab
+}
+
+test "two tabs share the work, and neither can undo the other's" {
+  tab = start_with("A B C D", 4)
+  other = open_tab("/")
+  pick(tab, "B")
+  pick(other, "D")
+  expect asked(tab) == ["B", "D"] and tab.is_disabled("Undo")
 }
 
 test "no change is saved over a list that this tab hasn't shown" {
@@ -37,6 +45,14 @@ test "a new list isn't started over one that this tab hasn't shown" {
   expect asked(tab) == ["X", "Y"] and tab.is_visible(warning)
 }
 
+test "an answer that can't be saved still counts, and the person is told" {
+  tab = start_with("A B C", 3)
+  tab.set_storage_full(true)
+  pick(tab, "A")
+  expect asked(tab) == ["A", "C"]
+    and tab.is_visible("Your changes couldn't be saved on this device.")
+}
+
 test "work goes on while the store is full, and is all saved once there's room" {
   tab = start_with("A B C D", 4)
   tab.set_storage_full(true)
@@ -46,6 +62,13 @@ test "work goes on while the store is full, and is all saved once there's room" 
   pick(tab, "C")
   tab.reload()
   expect answers_listed(tab) == ["C comes before A", "C comes before D", "A comes before B"]
+}
+
+test "a damaged save is reported" {
+  tab = start_with("A B", 1)
+  tab.store(:local, "backlog", `{"titles":["A","B"],"answers":[{"first":0,"second":7}],"top":1}`)
+  tab.reload()
+  expect tab.is_visible("The list that was saved here couldn't be read.")
 }
 
 test "a new list can be started over a damaged one, whose text is kept" {
@@ -142,6 +165,18 @@ test "another tab's spare copy that's heard late doesn't take back a newer answe
   pick(tab, "C")
   watcher.store(:unsent, "spare", earlier)
   expect asked(watcher) == ["A", "C"] and asked(tab) == ["A", "C"] and tab.is_enabled("Undo")
+}
+
+test "a list that the first version saved opens with its ideas and answers" {
+  first = `{"first":0,"second":1,"is_tie":false,"is_inherited":false}`
+  second = `{"first":2,"second":3,"is_tie":false,"is_inherited":false}`
+  old_text = `{"titles":["A","B","C","D"],"answers":[` + "{first},{second}" + `],"top":3}`
+  tab = open_tab("/")
+  tab.store(:local, "backlog", old_text)
+  tab.reload()
+  expect answers_listed(tab) == ["C comes before D", "A comes before B"]
+  expect places(tab) == ["1 Still open", "2 Still open", "3 Still open"]
+  expect unranked(tab) == ["A 1st–3rd", "C 1st–3rd", "B 2nd–4th", "D 2nd–4th"]
 }
 
 // The saved text, and all that's expected of it, were taken from the page before it had sizes.

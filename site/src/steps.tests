@@ -5,6 +5,7 @@ import test_tabs { BrowserTab, TabStorageArea, css, open_tab }
 import ./rules/answer { Answer }
 import ./rules/backlog { Snapshot, Top }
 
+pub const eight = "A B C D E F G H"
 pub const sixteen = "A B C D E F G H I J K L M N O P"
 
 // Fills in the first screen's form, with an idea on each line, and starts comparing.

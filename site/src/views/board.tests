@@ -1,7 +1,6 @@
-import test_tabs { css, open_tab }
+import test_tabs { css }
 import ../steps {
-  answers_listed, asked, copy_text, download_rows, pick, places, start_saved, start_with, unranked,
-  unranked_titles,
+  asked, copy_text, download_rows, pick, places, start_saved, start_with, unranked, unranked_titles,
 }
 
 with test_tabs
@@ -35,18 +34,6 @@ test "no idea has a place until it's in order with all the others" {
   expect copy_text(tab) == "1. C\n\nUnranked\n- A (2nd–3rd)\n- D (2nd–4th)\n- B (3rd–4th)"
   expect download_rows(tab)
     == ["1|C|settled|1|1||", "|A|unranked|2|3||", "|D|unranked|2|4||", "|B|unranked|3|4||"]
-}
-
-test "a list that the first version saved opens with its ideas and answers" {
-  first = `{"first":0,"second":1,"is_tie":false,"is_inherited":false}`
-  second = `{"first":2,"second":3,"is_tie":false,"is_inherited":false}`
-  saved = `{"titles":["A","B","C","D"],"answers":[` + "{first},{second}" + `],"top":3}`
-  tab = open_tab("/")
-  tab.store(:local, "backlog", saved)
-  tab.reload()
-  expect answers_listed(tab) == ["C comes before D", "A comes before B"]
-  expect places(tab) == ["1 Still open", "2 Still open", "3 Still open"]
-  expect unranked(tab) == ["A 1st–3rd", "C 1st–3rd", "B 2nd–4th", "D 2nd–4th"]
 }
 
 test "a bar spans the places that its idea could take, and a tick ends the top" {

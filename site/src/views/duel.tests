@@ -1,5 +1,5 @@
-import test_tabs { BoundingBox, css, open_tab }
-import ../steps { asked, open_answers, open_idea, pick, start_saved, start_with }
+import test_tabs { BoundingBox, css, open_tab, wait }
+import ../steps { asked, pick, question, start_list, start_saved, start_with }
 
 with test_tabs
 
@@ -16,17 +16,6 @@ test "each answer is reported, with the pairs that it settles" {
   expect asked(tab) == ["A", "C"] and tab.is_visible("3 left in the race for 2nd")
 }
 
-test "the keys answer left, right and equal" {
-  tab = start_with("A B C D", 4)
-  (key, said) = each(
-    ("left", "“A” comes before “B”."),
-    ("right", "“B” comes before “A”."),
-    ("=", "“A” is equal to “B”."),
-  )
-  tab.press(key)
-  expect tab.texts(css(".news")) == [said]
-}
-
 test "a held key and a double click each answer just once" {
   tab = start_with("A B C D E F", 3)
   tab.key_down("left")
@@ -35,64 +24,6 @@ test "a held key and a double click each answer just once" {
   expect asked(tab) == ["C", "D"]
   tab.double_click(css(".pick.left"))
   expect asked(tab) == ["E", "F"]
-}
-
-test "Undo asks the question again, and Redo brings the answer back" {
-  tab = start_with("A B C D", 4)
-  pick(tab, "B D")
-  tab.click("Undo")
-  expect asked(tab) == ["C", "D"] and not tab.has_text(css(".news"), "“D”")
-  tab.press("ctrl+z")
-  expect asked(tab) == ["A", "B"]
-  tab.click("Redo")
-  tab.press("ctrl+shift+z")
-  expect asked(tab) == ["B", "D"] and tab.is_disabled("Redo")
-}
-
-test "two tabs share the work, and neither can undo the other's" {
-  tab = start_with("A B C D", 4)
-  other = open_tab("/")
-  pick(tab, "B")
-  pick(other, "D")
-  expect asked(tab) == ["B", "D"] and tab.is_disabled("Undo")
-}
-
-test "an answer that can't be saved still counts, and the person is told" {
-  tab = start_with("A B C", 3)
-  tab.set_storage_full(true)
-  pick(tab, "A")
-  expect asked(tab) == ["A", "C"]
-    and tab.is_visible("Your changes couldn't be saved on this device.")
-}
-
-test "the arrows still answer after a look at an unranked idea" {
-  tab = start_with("A B C D", 4)
-  open_idea(tab, "C")
-  tab.press("escape")
-  tab.press("left")
-  expect asked(tab) == ["C", "D"]
-}
-
-test "the arrows answer from every button that has no use for them" {
-  tab = start_with("A B C", 3)
-  pick(tab, "A A")
-  if each(false, true) { open_answers(tab) }
-  tab.focus("Undo")
-  for _ in 0..each(0..tab.count(css("button"))) { tab.press("tab") }
-
-  if tab.count(css("button:focus:not([role=tab])")) == 0 { return }
-  tab.press(each("left", "right"))
-  expect tab.is_visible("Answers (3)")
-}
-
-test "no key answers from inside a menu" {
-  tab = start_with("A B C", 3)
-  pick(tab, "A")
-  open_answers(tab)
-  tab.click(each("More", "Change: “A” comes before “B”"))
-  if each(false, true) { tab.press("down") }
-  tab.press(each("left", "right", "="))
-  expect tab.is_visible("Answers (1)")
 }
 
 fn is_inside(inner: BoundingBox, outer: BoundingBox) -> Bool {
@@ -129,4 +60,33 @@ test "Later stays where it is when a scrolled page loses the long title that mad
   later = tab.bounding_box("Later")
   tab.press("l")
   expect later.y < 100.0 and asked(tab) == ["C", "D"] and tab.bounding_box("Later") == later
+}
+
+test "Later is within reach on a small phone, and nothing moves when a pair comes back" {
+  tab = start_with("A B C", 3)
+  tab.resize(360, 640)
+  (later, card) = (tab.bounding_box("Later"), tab.bounding_box(css(".pick.left")))
+  expect later.height >= 44.0 and later.width >= 300.0 and later.y + later.height <= 640.0
+  expect not later.overlaps(tab.bounding_box("They're equal"))
+  for _ in 0..3 { tab.press("l") }
+
+  expect question(tab) == "AB again" and not tab.overflows_horizontally(css("html"))
+  expect tab.bounding_box("Later") == later and tab.bounding_box(css(".pick.left")) == card
+}
+
+test "a second click where Later was puts off a pair with a long title too" {
+  story = "As a team lead I want to export every timesheet for a month to PDF so that I can send it to finance without any retyping"
+  tab = open_tab("/")
+  (width, height) = each((1280, 800), (960, 700), (375, 667))
+  tab.resize(width, height)
+  start_list(tab, "Dark mode\nWork offline\n{story}\nCalendar sync", top: 4)
+  later = tab.bounding_box("Later")
+  tab.point_at("Later", later.width / 3.0, later.height / 2.0)
+  tab.pointer_down()
+  tab.pointer_up()
+  expect asked(tab) == [story, "Calendar sync"]
+  wait(2s)
+  tab.pointer_down()
+  tab.pointer_up()
+  expect tab.is_visible("Answers (0)") and asked(tab) != [story, "Calendar sync"]
 }

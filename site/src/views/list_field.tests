@@ -9,6 +9,13 @@ fn open_box(tab: BrowserTab) -> Text {
   css("textarea")
 }
 
+test "a list that's half typed outlasts a reload" {
+  tab = open_tab("/")
+  tab.type("Paste your ideas", "Search\nExport")
+  tab.reload()
+  expect tab.value("Paste your ideas") == "Search\nExport"
+}
+
 test "typed ideas stay in the box until they're in the list, whatever happens to the screen" {
   tab = if each(true, false) { open_tab("/") } else { start_with("A B", 1) }
   tab.type(open_box(tab), "Search\nExport")

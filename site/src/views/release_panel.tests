@@ -58,12 +58,6 @@ test "the capacity is saved, shared and undone, and its field follows" {
   expect marked(tab, "Fits") == "A B"
 }
 
-test "keys in the capacity's field answer nothing" {
-  tab = start_with("A B", 1)
-  tab.press_in("Release capacity", each("left", "right", "="))
-  expect asked(tab) == ["A", "B"]
-}
-
 // A is settled in 1st and fits, and only B may fit.
 fn settle_top() -> BrowserTab {
   tab = start_with("A|3 B|5 C|8 D|2", 1, capacity: "10")

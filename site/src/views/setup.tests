@@ -1,5 +1,5 @@
 import test_tabs { css, open_tab }
-import ../steps { entries, start_list, start_with, unranked_titles }
+import ../steps { entries, start_list, unranked_titles }
 
 with test_tabs
 
@@ -34,20 +34,6 @@ test "the sample comes with a forecast, and can't overwrite a list" {
   expect not tab.is_visible("Try a sample list")
   tab.type("How many top places matter?", "1")
   expect tab.is_visible("About 11 questions, out of 66 possible pairs.")
-}
-
-test "a damaged save is reported" {
-  tab = start_with("A B", 1)
-  tab.store(:local, "backlog", `{"titles":["A","B"],"answers":[{"first":0,"second":7}],"top":1}`)
-  tab.reload()
-  expect tab.is_visible("The list that was saved here couldn't be read.")
-}
-
-test "a list that's half typed outlasts a reload" {
-  tab = open_tab("/")
-  tab.type("Paste your ideas", "Search\nExport")
-  tab.reload()
-  expect tab.value("Paste your ideas") == "Search\nExport"
 }
 
 test "with no capacity, pasted sizes show and nothing has a mark" {
