@@ -1,6 +1,7 @@
 // Reads a pasted list, which has one idea on each line, and perhaps an estimate.
 import unicode
 import ./points { Points, is_padding, max_points, read_points }
+import ./titles { key_of, tidy, visible_part }
 
 // The last is the bullet of the Symbol font, which word processors use.
 const bullets = "-*•–·◦▪●○■☐☑☒\u{f0b7}"
@@ -51,29 +52,6 @@ fn split_off_estimate(line: Str) -> (Text, Text?) {
 fn is_estimate(text: Str) -> Bool {
   if text == "?" { return true }
   text.bytes.any(c => c.is_digit()) and text.bytes.all(c => c is '0'..='9' | '.' | ',')
-}
-
-pub fn is_same_title(a: Str, b: Str) -> Bool { key_of(a) == key_of(b) }
-
-fn key_of(title: Str) -> Text { unicode.name_key(visible_part(tidy(title))) }
-
-// Each run of spaces of any kind becomes one space. A title with nothing to see comes out empty.
-pub fn tidy(title: Str) -> Text {
-  unicode
-    .split_where(unicode.trim(title), c => c.is_space())
-    .filter(word => not unicode.trim_where(word, unicode.is_default_ignorable).is_empty())
-    .join(" ")
-}
-
-// Tag characters are kept, since they say which flag an emoji is.
-fn visible_part(text: Str) -> Text {
-  var visible = ""
-  for c in text.chars {
-    is_tag = c is '\u{e0020}'..='\u{e007f}'
-    if is_tag or not unicode.is_default_ignorable(c) { visible.push_char(c) }
-  }
-
-  visible
 }
 
 fn without_bullet(line: Str) -> Text {

@@ -7,9 +7,9 @@ import ../actions
 import ../current
 import ../rules/answer { Answer }
 import ../rules/chain { shortest_chain }
-import ../rules/paste { is_same_title, tidy }
 import ../rules/points { Points, max_points }
 import ../rules/standing { standings }
+import ../rules/titles { is_same_title, tidy }
 import ../session
 import ../words { place_range, sentence }
 import ./answer_menu { AnswerMenu }
