@@ -5,7 +5,6 @@ import ./draft
 import ./history
 import ./rules/answer { Answer }
 import ./rules/backlog { Backlog, Snapshot, Top }
-import ./rules/paste { Pasted }
 import ./rules/points { Capacity, Points }
 import ./rules/revision { Revision }
 import ./saving
@@ -14,13 +13,14 @@ import ./words { sentence }
 
 pub type Choice = left | equal | right
 
-pub fn start(pasted: Pasted, places: Top, points: Capacity?) {
+// Starts a list with the draft's ideas.
+pub fn start(places: Top, points: Capacity?) {
   if not current.titles.is_empty() {
     panic("only `erase` may wipe a list, since that's asked about")
   }
 
   var fresh = Backlog()
-  fresh.paste(pasted)
+  fresh.paste(draft.pasted)
   fresh.set_top(places)
   fresh.set_capacity(points)
   if save_or_warn(fresh, copy saving.snapshot, :new_list) { draft.set_text("") }
@@ -33,14 +33,14 @@ pub fn erase(asked_about: Snapshot) {
   save_or_warn(empty, asked_about, :new_list)
 }
 
-pub fn paste(pasted: Pasted) {
-  done = match (pasted.titles.size, pasted.count_resized(current.sizes)) {
+pub fn add_draft() {
+  done = match (draft.preview.added, draft.preview.resized) {
     (added, 0) => "Added {added.with_noun("idea")}"
     (0, resized) => "Changed {resized.with_noun("size")}"
     (added, resized) => "Added {added.with_noun("idea")} and changed {resized.with_noun("size")}"
   }
 
-  if not change((edit it) => it.paste(pasted)) { return }
+  if not change((edit it) => it.paste(draft.pasted)) { return }
   toasts.show("{done}. Your answers all still stand.")
   draft.set_text("")
 }

@@ -6,11 +6,12 @@ import ./titles { key_of, tidy, visible_part }
 // The last is the bullet of the Symbol font, which word processors use.
 const bullets = "-*•–·◦▪●○■☐☑☒\u{f0b7}"
 
-// `sizes` goes by each idea's position, once the new titles have been put after the existing ones.
+// An idea is known by its position, once the new titles have been put after the existing ones.
+// `repeats` has the idea of each line that repeats a title.
 pub data Pasted {
   titles: List<Text> = [],
   sizes: Map<Size, Points> = Map(),
-  repeat_count: Int = 0,
+  repeats: List<Size> = [],
   unusable_estimate_count: Int = 0,
 }
 
@@ -25,7 +26,7 @@ pub fn read_list(text: Str, existing: [Text]) -> Pasted {
     if title.is_blank() { continue }
     next = Size(existing.size + pasted.titles.size)
     idea = seen.get_or_insert(key_of(title), next)
-    if idea == next { pasted.titles.push(title) } else { pasted.repeat_count += 1 }
+    if idea == next { pasted.titles.push(title) } else { pasted.repeats.push(idea) }
     if read_points(estimate else continue, max_points) is some(points) {
       pasted.sizes[idea] = Points(points)
     } else {
@@ -34,11 +35,6 @@ pub fn read_list(text: Str, existing: [Text]) -> Pasted {
   }
 
   pasted
-}
-
-// How many of the existing ideas would get a different size.
-pub fn Pasted.count_resized(self, existing: [Points?]) -> Int {
-  @sizes.count((idea, points) => idea < existing.size and existing[idea] != points)
 }
 
 fn split_off_estimate(line: Str) -> (Text, Text?) {

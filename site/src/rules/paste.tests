@@ -11,7 +11,7 @@ test "a title that only looks as if it has a bullet is kept whole" {
 
 test "repeats are counted and left out, whatever their case or spacing" {
   pasted = read_list("Café menu\nCAFÉ \u{a0}MENU\nsearch\nExport", ["Search"])
-  expect pasted == Pasted { titles: ["Café menu", "Export"], repeat_count: 2 }
+  expect pasted == Pasted { titles: ["Café menu", "Export"], repeats: [1, 0] }
 }
 
 test "a line of invisible characters is blank too" {
@@ -69,7 +69,7 @@ test "an estimate with no title is left out" {
 test "a repeat's size replaces the earlier one, and a repeat with none leaves it" {
   pasted = read_list("C | 1\nb | 2\nc | 3\nC\nA | 4", ["A", "B"])
   expect pasted.titles == ["C"] and [0, 1, 2].map(idea => pasted.sizes[idea]) == [4, 2, 3]
-  expect pasted.count_resized([4, none]) == 1
+  expect pasted.repeats == [1, 2, 2, 0]
 }
 
 type Digit = u8 where it <= 9

@@ -2,7 +2,7 @@ import ./paste { Pasted, read_list }
 
 test "an unusual space or an invisible mark doesn't make another idea" {
   pasted = read_list("Dark mode\nDark\u{202f}mode\nDark mode\u{200b}\n\u{200e}", [])
-  expect pasted == Pasted { titles: ["Dark mode"], repeat_count: 2 }
+  expect pasted == Pasted { titles: ["Dark mode"], repeats: [0, 0] }
 }
 
 fn characters(is_wanted: fn(Char) -> Bool) -> List<Char> {
@@ -20,7 +20,7 @@ test "every kind of space reads as one space" {
 test "no invisible character makes a title, or tells two apart" {
   for c in characters(unicode.is_default_ignorable) {
     pasted = read_list("Dark mode\n{c}Da{c}rk {c} mode {c}\n{c} {c}\n{c}- Dark mode\n[ ]{c}", [])
-    expect pasted == Pasted { titles: ["Dark mode"], repeat_count: 2 }
+    expect pasted == Pasted { titles: ["Dark mode"], repeats: [0, 0] }
     expect is_same_title("Dark mode{c}", "Dark mode")
   }
 }

@@ -1,11 +1,10 @@
-import ../current
 import ../draft
 import ../rules/backlog { max_ideas }
-import ../rules/paste { Pasted }
 import ../rules/points { max_points }
+import ../rules/preview { Preview }
 
-// A box to paste ideas into, which says what it found. `room` is how many more ideas would fit.
-pub view ListField(label: Str, pasted: Pasted, room: Int) {
+// A box to paste ideas into, which says what it found.
+pub view ListField(label: Str) {
   <div>
     <label>
       {label}
@@ -16,31 +15,30 @@ pub view ListField(label: Str, pasted: Pasted, room: Int) {
         on.input={draft.set_text(value)}
       ></textarea>
     </label>
-    <p class="found muted" class.danger={pasted.titles.size > room} role="status">
-      {describe(pasted, room)}
+    <p class="found muted" class.danger={draft.preview.too_many > 0} role="status">
+      {describe(draft.preview)}
     </p>
   </div>
 }
 
-fn describe(pasted: Pasted, room: Int) -> Text {
-  count = pasted.titles.size
-  if count > room {
-    return "That's {count - room} too many. A list holds {max_ideas} ideas."
+fn describe(it: Preview) -> Text {
+  if it.too_many > 0 {
+    return "That's {it.too_many} too many. A list holds {max_ideas} ideas."
   }
 
-  if count == 0 and pasted.repeat_count == 0 {
+  if it.is_blank() {
     return "One idea on each line, with any size after a tab or “|”. Bullets and numbering are taken off."
   }
 
-  sized = pasted.sizes.count((idea, _) => idea >= current.titles.size)
-  resized = pasted.count_resized(current.sizes)
-  left_out = pasted.repeat_count - resized
-  var found = count.with_noun("idea")
-  if sized > 0 { found.add(" ({sized} with a size)") }
-  if resized > 0 { found.add(", {resized.with_noun("size")} to change") }
-  if left_out > 0 { found.add(", leaving out {left_out.with_noun("repeat")}") }
-  if pasted.unusable_estimate_count > 0 {
-    unusable = pasted.unusable_estimate_count.with_noun("estimate")
+  var found = it.added.with_noun("idea")
+  if it.added_with_size > 0 { found.add(" ({it.added_with_size} with a size)") }
+  if it.resized > 0 { found.add(", {it.resized.with_noun("size")} to change") }
+  if it.repeats_left_out > 0 {
+    found.add(", leaving out {it.repeats_left_out.with_noun("repeat")}")
+  }
+
+  if it.unusable_estimates > 0 {
+    unusable = it.unusable_estimates.with_noun("estimate")
     found.add(". Can't use {unusable}, since a size is a whole number from 1 to {max_points}.")
   }
 

@@ -6,7 +6,6 @@ import ../draft
 import ../history
 import ../rules/backlog { Top, max_ideas }
 import ../rules/knockout { estimate_questions }
-import ../rules/paste { read_list }
 import ../rules/points { Capacity, max_capacity, read_points }
 import ../saving
 import ../words { number_or_blank }
@@ -43,15 +42,11 @@ view ListForm() {
   var top: Top? = current.top
   var typed_capacity = number_or_blank(current.capacity)
   live capacity = read_points(@typed_capacity, max_capacity).map(it => Capacity(it))
-  live pasted = read_list(draft.text, [])
-  live count = @pasted.titles.size
+  live count = draft.preview.added
   live is_ready =
     2 <= @count <= max_ideas and @top is not none and not is_refused(@typed_capacity, max_capacity)
 
-  <form
-    class="sheet"
-    on.submit={if @is_ready { actions.start(@pasted, @top else return, @capacity) }}
-  >
+  <form class="sheet" on.submit={if @is_ready { actions.start(@top else return, @capacity) }}>
     if saving.is_unreadable {
       <p class="alert warning">"The list that was saved here couldn't be read."</p>
     }
@@ -60,7 +55,7 @@ view ListForm() {
         <Icon name={icons.undo_2}/>"Undo the last removal"
       </button>
     }
-    <ListField label="Paste your ideas" pasted={@pasted} room={max_ideas}/>
+    <ListField label="Paste your ideas"/>
     <label class="top">
       "How many top places matter?"
       <input type="number" min="1" max={max_ideas} value={edit @top}/>
