@@ -92,21 +92,6 @@ test "a pair that drops out of the top comes back only if the release needs it" 
   expect question(tab) == if has_release { "AB again" } else { "" }
 }
 
-test "a held key and a double click each put off just one pair" {
-  tab = start_with(eight, 8)
-  if each(true, false) {
-    key = each("l", "enter")
-    tab.focus("Later")
-    tab.key_down(key)
-    tab.key_repeat(key)
-    tab.key_up(key)
-  } else {
-    tab.double_click("Later")
-  }
-
-  expect question(tab) == "CD"
-}
-
 test "a reload, a size, or an answer that's undone forgets the waiting pair" {
   tab = start_with(eight, 8)
   tab.click("Later")

@@ -1,7 +1,6 @@
 // Whether the question is on the screen, and how to get it there.
 import browser
 import page
-import ./current
 
 pub const left_title_id: Literal = "left-title"
 pub const right_title_id: Literal = "right-title"
@@ -10,13 +9,7 @@ pub const first_line_id: Literal = "first-line"
 // This many pixels at the edge of a title can show with no letter to be made out.
 const sliver = 8.0
 
-// A key may act only on a question that's in sight. If it isn't, this shows it and returns false.
-pub fn admit_key() -> Bool {
-  if current.turn is none { return false }
-  if is_in_sight(left_title_id) or is_in_sight(right_title_id) { return true }
-  show_question()
-  false
-}
+pub fn is_question_in_sight() -> Bool { is_in_sight(left_title_id) or is_in_sight(right_title_id) }
 
 // The question is at the top of the page, but a short window may end above its titles. Scrolling
 // to all of a long one would take Later off the screen.

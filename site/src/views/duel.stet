@@ -1,7 +1,7 @@
 // The question that's being asked.
 import widgets/shortcuts { KeyCaps }
-import ../actions { Choice }
 import ../current
+import ../presses
 import ../rules/later { Turn }
 import ../session { News }
 import ../sight
@@ -20,24 +20,29 @@ pub view Duel(turn: Turn) {
       class="ghost later"
       aria-label="Later"
       disabled={not turn.can_put_off}
-      on.click={if is_deliberate(event) { actions.put_off() }}
+      on.click={presses.on_click(event, :put_off)}
     >
       "Later"
       <KeyCaps keys="l"/>
     </button>
     <div class="cards">
-      <button class="plain pick left" on.click={click(event, :left)}>
+      <button class="plain pick left" on.click={presses.on_click(event, :choose(:left))}>
         <span id={sight.left_title_id} class="idea" key={pair.left}>
+          // This marks where the title starts, for `sight.show_question` to scroll to.
           <span id={sight.first_line_id} class="first-line"></span>
           {current.titles[pair.left]}
         </span>
         <KeyCaps keys="left"/>
       </button>
-      <button class="plain equal" aria-label="They're equal" on.click={click(event, :equal)}>
+      <button
+        class="plain equal"
+        aria-label="They're equal"
+        on.click={presses.on_click(event, :choose(:equal))}
+      >
         "Equal"
         <KeyCaps keys="="/>
       </button>
-      <button class="plain pick right" on.click={click(event, :right)}>
+      <button class="plain pick right" on.click={presses.on_click(event, :choose(:right))}>
         <span id={sight.right_title_id} class="idea" key={pair.right}>
           {current.titles[pair.right]}
         </span>
@@ -76,20 +81,6 @@ view Race() {
       for _ in 0..@count { <i></i> }
     </span>
   </div>
-}
-
-fn click(event: PointerEvent, choice: Choice) {
-  if is_deliberate(event) { actions.choose(choice) }
-}
-
-// Some clicks would answer or put off a question that nobody has read.
-fn is_deliberate(event: PointerEvent) -> Bool {
-  match event.click_count {
-    // Enter or Space, on a button that may have been scrolled away since it got the focus.
-    0 => sight.admit_key()
-    2 => false
-    else => true
-  }
 }
 
 fn report(news: News) -> Text {

@@ -16,16 +16,6 @@ test "each answer is reported, with the pairs that it settles" {
   expect asked(tab) == ["A", "C"] and tab.is_visible("3 left in the race for 2nd")
 }
 
-test "a held key and a double click each answer just once" {
-  tab = start_with("A B C D E F", 3)
-  tab.key_down("left")
-  tab.key_repeat("left")
-  tab.key_up("left")
-  expect asked(tab) == ["C", "D"]
-  tab.double_click(css(".pick.left"))
-  expect asked(tab) == ["E", "F"]
-}
-
 fn is_inside(inner: BoundingBox, outer: BoundingBox) -> Bool {
   outer.x <= inner.x
     and inner.x + inner.width <= outer.x + outer.width
