@@ -1,4 +1,4 @@
-// Lays the ranked ideas out by place, as they're shown and exported.
+// Lays the ranked ideas out by place, as the board shows them.
 import ./answer { Answer }
 import ./certainty { Certainty }
 import ./order { Order }
@@ -55,9 +55,9 @@ pub proof fn board_keeps_the_rules(
   certainties: [Certainty],
   top_shown: Int,
 ) {
-  claim if rank(order, top, certainties) returns lists
-      and lay_out(lists.ranked, top_shown) returns board {
-    shows_each_once(board, lists.unranked, order)
+  claim if rank(order, top, certainties) returns ranking
+      and lay_out(ranking.ranked, top_shown) returns board {
+    shows_each_once(board, ranking.unranked, order)
       and shows_what_is_certain(board, order)
       and every answer in order.answers { agrees_with(board, answer) }
   }

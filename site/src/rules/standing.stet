@@ -1,6 +1,6 @@
 // The places that each idea could still take. Equal ideas share a place, as in 1, 2, 2, 4.
 import ./answer { is_possible }
-import ./order { Order, never_guesses }
+import ./order { Order }
 
 pub data Standing { key idea: Size, best: Int, worst: Int }
 

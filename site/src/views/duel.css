@@ -15,7 +15,7 @@ h2 { flex: none; font-size: 2.1rem }
   grid-template: minmax(8.4rem, max-content) 1fr / minmax(0, 1fr);
   place-items: center;
   gap: 0.75rem;
-  min-height: 14rem;
+  min-height: var(--least-card-height);
   padding: 2rem 3rem 1rem;
   border: 2px solid color-mix(in srgb, currentColor 30%, transparent);
   border-radius: 1.25rem;
@@ -38,20 +38,20 @@ h2 { flex: none; font-size: 2.1rem }
   overflow-wrap: anywhere;
   animation: deal 0.22s ease-out;
 }
+/* Scrolling to this empty span shows the first lines of a title, and not just its edge. */
 .first-line { scroll-margin: 5rem }
 @keyframes deal { from { opacity: 0; translate: 0 0.75rem } }
 
 .equal {
   position: absolute;
   z-index: 1;
-  /* The middle of the shortest cards, where it stays when they grow. */
-  inset: 4.75rem 0 auto;
+  inset: var(--equal-top) 0 auto;
   display: grid;
   place-content: center;
   justify-items: center;
   gap: 0.15rem;
-  width: 4.5rem;
-  height: 4.5rem;
+  width: var(--equal-size);
+  height: var(--equal-size);
   margin: auto;
   border: 1px solid var(--rule);
   border-radius: 50%;
@@ -88,6 +88,8 @@ h2 { flex: none; font-size: 2.1rem }
 }
 
 @media (width < 34rem) {
+  /* Later and Equal are bars above the cards. The note about a pair that's come back has to clear Equal. */
+  .duel { --bar-height: 2.75rem; --room-for-note: 2rem }
   header { flex-direction: column; height: auto }
   h2 { font-size: 1.8rem }
   .race { justify-items: center }
@@ -95,8 +97,8 @@ h2 { flex: none; font-size: 2.1rem }
   .cards { gap: 0.6rem }
   .cards :global(kbd), .later :global(.shortcut) { display: none }
   .pick { min-height: 11rem; padding: 1rem 0.75rem; gap: 0 }
-  .equal { position: static; grid-area: 1 / 1 / 2 / 3; width: 100%; height: 2.75rem; border-radius: 1rem; box-shadow: none }
-  .later { width: 100%; height: 2.75rem; margin-block: -0.4rem; border: 1px solid var(--rule); border-radius: 1rem }
-  .returned { top: 3.75rem }
+  .equal { position: static; grid-area: 1 / 1 / 2 / 3; width: 100%; height: var(--bar-height); border-radius: 1rem; box-shadow: none }
+  .later { width: 100%; height: var(--bar-height); margin-block: -0.4rem; border: 1px solid var(--rule); border-radius: 1rem }
+  .returned { top: calc(var(--bar-height) + var(--room-for-note) / 2) }
   .news { min-height: 3em }
 }
