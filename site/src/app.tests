@@ -1,11 +1,34 @@
 // Whole sessions. Each view's own tests are beside it.
-import test_tabs { css }
+import test_tabs { css, open_tab }
 import ./steps {
   add_idea, answer_in_order, asked, change_answer, entries, open_idea, pick_earlier, places,
-  start_saved, start_with, unranked_titles,
+  start_list, start_saved, start_with, unranked_titles,
 }
 
 with test_tabs
+
+test "the example in README.md runs as shown" {
+  tab = open_tab("/")
+  lines = "Dark mode | 3\nWork offline | 8\nCalendar sync | 5\nExport to PDF | 2"
+  start_list(tab, lines, top: 2, capacity: "12")
+  for (pair, picked) in [
+    ("Dark mode or Work offline", "Work offline"),
+    ("Calendar sync or Export to PDF", "Calendar sync"),
+    ("Work offline or Calendar sync", "Work offline"),
+    ("Dark mode or Calendar sync", "Dark mode"),
+  ] {
+    expect asked(tab).join(" or ") == pair
+    tab.click(css(".pick .idea", text: picked))
+  }
+
+  tab.click("Copy the ranking")
+  expect tab.copied() == """
+    1. Work offline [8 points, Fits]
+    2. Dark mode [3 points, Fits]
+    3. Calendar sync [5 points, Won't fit]
+    4. Export to PDF [2 points, Won't fit]
+    """
+}
 
 test "sixty ideas are ranked, and each shows exactly once all the way" {
   set_time_limit(3m)

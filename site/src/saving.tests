@@ -64,11 +64,12 @@ test "work goes on while the store is full, and is all saved once there's room" 
   expect answers_listed(tab) == ["C comes before A", "C comes before D", "A comes before B"]
 }
 
-test "a damaged save is reported" {
+test "a damaged save is reported, and isn't mended from the spare copy" {
   tab = start_with("A B", 1)
   tab.store(:local, "backlog", `{"titles":["A","B"],"answers":[{"first":0,"second":7}],"top":1}`)
   tab.reload()
   expect tab.is_visible("The list that was saved here couldn't be read.")
+  expect tab.stored(:unsent, "spare") is not none and asked(tab).is_empty()
 }
 
 test "a new list can be started over a damaged one, whose text is kept" {

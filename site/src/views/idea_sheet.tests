@@ -1,7 +1,7 @@
 import test_tabs { css, open_tab }
 import ../steps {
   add_idea, answer_in_order, answers_listed, asked, compare_with, open_idea, pick, places,
-  remove_idea, rename_idea, start_saved, start_with,
+  remove_idea, rename_idea, start_list, start_saved, start_with,
 }
 
 with test_tabs
@@ -21,6 +21,14 @@ test "an idea's sheet explains its order against any other" {
   expect tab.texts(css(".verdict")) == ["“Cat” is equal to “Bee”, because you said:"]
   compare_with(tab, "d")
   expect tab.texts(css(".why p")) == ["Your answers don't put these two in order."]
+}
+
+test "Enter takes the first match, even over a title that's typed in full" {
+  tab = open_tab("/")
+  start_list(tab, "Search filters\nSearch\nTags")
+  open_idea(tab, "Tags")
+  compare_with(tab, "Search")
+  expect tab.value("How does it compare with…") == "Search filters"
 }
 
 test "disagreeing with an order that was worked out shows its circle" {
