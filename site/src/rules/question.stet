@@ -3,7 +3,7 @@
 // - knockout.stet pairs ideas off, and has the top's question.
 // - deciding.stet has the usual question, which is the top's and then the release's.
 // - later.stet has the one that's asked, which is the usual one unless a pair has been put off.
-// - pool.stet finds it a question to ask in that one's place.
+// - pool.stet has every pair that could be asked in place of one that's waiting.
 import ./order { Order }
 import ./points { Capacity, Points }
 import ./release { Mark, plan }

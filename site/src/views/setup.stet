@@ -43,8 +43,10 @@ view ListForm() {
   var typed_capacity = number_or_blank(current.capacity)
   live capacity = read_points(@typed_capacity, max_capacity).map(it => Capacity(it))
   live count = draft.preview.added
-  live is_ready =
-    2 <= @count <= max_ideas and @top is not none and not is_refused(@typed_capacity, max_capacity)
+  live is_ready = @count >= 2
+    and draft.preview.can_be_added()
+    and @top is not none
+    and not is_refused(@typed_capacity, max_capacity)
 
   <form class="sheet" on.submit={if @is_ready { actions.start(@top else return, @capacity) }}>
     if saving.is_unreadable {
